@@ -1,0 +1,60 @@
+// What becomes of a load on its way to market. Throughout, `tolls` has one toll for each village.
+import ./roads { Road, Route, Village, all_routes, is_route }
+import ./toll { Load, Toll }
+
+// What happened at one village's gate.
+pub data Deduction { village: Village, brought: Load, taken: Load, left: Load }
+
+// Each village takes its cut of what the one before it left.
+spec fn left_after(tolls: [Toll], stops: [Village], load: Load) -> Load {
+  require every village in stops { village < tolls.size }
+
+  last = stops.last() else return load
+  brought = left_after(tolls, stops[..stops.size - 1], load)
+  brought - tolls[last].cut(brought)
+}
+
+// How many onions are still on the cart after these stops.
+pub fn arrival(tolls: [Toll], stops: [Village], load: Load) -> Load {
+  claim result == left_after(tolls, stops, load)
+  claim result <= load
+
+  var left = load
+  for village in stops { left -= tolls[village].cut(left) }
+
+  left
+}
+
+pub fn deductions(tolls: [Toll], route: [Village], load: Load) -> List<Deduction> {
+  claim result.size == route.size
+  claim every i, step in result {
+    step.village == route[i]
+      and step.brought == left_after(tolls, route[..i], load)
+      and step.taken == tolls[route[i]].cut(step.brought)
+      and step.left == step.brought - step.taken
+  }
+
+  // No onion appears or goes missing on the way.
+  claim result.sum(step => step.taken) + left_after(tolls, route, load) == load
+
+  var steps = List<Deduction>(), brought = load
+  for village in route {
+    taken = tolls[village].cut(brought)
+    steps.push(Deduction { village, brought, taken, left: brought - taken })
+    brought -= taken
+  }
+
+  steps
+}
+
+// The route on which the most onions arrive. It's none only if there's no way to the market.
+pub fn best_route(roads: [Road], tolls: [Toll], load: Load) -> Route? {
+  claim if result is some(best) { is_route(roads, best) }
+  claim every other: Route {
+    if is_route(roads, other) {
+      result is some(best) and arrival(tolls, other, load) <= arrival(tolls, best, load)
+    }
+  }
+
+  all_routes(roads).max_by(route => arrival(tolls, route, load))
+}
