@@ -11,6 +11,12 @@ pub data Road { from: Place, to: Place, is_low: Bool = false }
 // The villages that a cart calls at, in order. It sets out from the farm, and ends at the market.
 pub type Route = List<Village>
 
+pub fn high_roads(roads: [Road]) -> List<Road> {
+  claim every road: Road { result.has(road) == (roads.has(road) and not road.is_low) }
+
+  roads.filter(road => not road.is_low)
+}
+
 pub fn Road.joins(self, a: Place, b: Place) -> Bool {
   (@from == a and @to == b) or (@from == b and @to == a)
 }

@@ -24,6 +24,8 @@ pub type Toll =
   | leftovers(sack: Batch)
   | heavy(fee: Fee, limit: Limit)
 
+pub type Kind = share | per_batch | above | flat | leftovers | heavy
+
 Rounding is Json
 Counting is Json
 Toll is Json

@@ -1,0 +1,19 @@
+import ./year { draw_year, is_good_puzzle }
+
+test "every first year is a good puzzle" {
+  country = each(Region.all).country()
+  expect country.first_year.tolls.size == country.sites.size
+  expect is_good_puzzle(country.roads(), country.first_year)
+}
+
+test "every map has later years, which differ from one to the next" {
+  set_time_limit(120s)
+  country = each(Region.all).country()
+  var last = country.first_year
+  for number in 2..12 {
+    year = draw_year(country.roads(), country.sites.size, number)
+    expect year.number == number and year.tolls.size == country.sites.size
+    expect year.tolls != last.tolls
+    last = year
+  }
+}

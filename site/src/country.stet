@@ -1,0 +1,42 @@
+// One map: its places, the roads between them, and where they're drawn.
+import ./geometry { Curve, Point }
+import ./roads { Place, Road, Village }
+import ./year { Year }
+
+pub data Site { name: Text, at: Point }
+
+// A road, with how far it bends to the right.
+pub data Track { road: Road, bend: F64 }
+
+pub data Country {
+  title: Text,
+  farm: Point,
+  market: Point,
+  sites: List<Site>,
+  tracks: List<Track>,
+  // The river runs from the top of the map to the bottom, bending toward each point on its way.
+  river: List<Point>,
+  // The most trial loads that still win the rosette for thrift.
+  par: Int,
+  first_year: Year,
+}
+
+pub fn Country.roads(self) -> List<Road> { @tracks.map(track => track.road) }
+
+pub fn Country.name(self, village: Village) -> Str { @sites[village].name }
+
+pub fn Country.route_name(self, route: [Village]) -> Text {
+  route.map(village => @name(village)).join(" → ")
+}
+
+pub fn Country.position(self, place: Place) -> Point {
+  match place {
+    :farm => @farm
+    :village(village) => @sites[village].at
+    :market => @market
+  }
+}
+
+pub fn Country.curve(self, track: Track) -> Curve {
+  Curve.bent(@position(track.road.from), @position(track.road.to), track.bend)
+}
