@@ -29,6 +29,18 @@ pub type Kind = share | per_batch | above | flat | leftovers | heavy
 Rounding is Json
 Counting is Json
 Toll is Json
+Kind is Json
+
+pub fn Toll.kind(self) -> Kind {
+  match self {
+    :share(_, _) => :share
+    :per_batch(_, _, _) => :per_batch
+    :above(_) => :above
+    :flat(_) => :flat
+    :leftovers(_) => :leftovers
+    :heavy(_, _) => :heavy
+  }
+}
 
 // How many onions the village takes from a load.
 pub fn Toll.cut(self, load: Load) -> Load {

@@ -1,0 +1,176 @@
+// One year on one map, from the first trial load to the harvest. The true tolls are private to this
+// file, which decides what the player may learn of them.
+import json { Json }
+import ./atlas { Region }
+import ./clues { Lead, next_lead }
+import ./haul { Deduction, arrival, best_route, deductions }
+import ./roads { Road, Route, Village, all_routes, high_roads, is_route }
+import ./toll { Kind, Load, Toll }
+import ./year { Year, draw_year }
+
+pub type Stage = deducing | planning | sold
+
+// A load that was sent to see what would arrive.
+pub data Trial { route: Route, sent: Load, arrived: Load }
+
+// What the innkeeper has let slip about a toll.
+pub type Gossip = nothing | kind(Kind) | everything(Toll)
+
+// What the player has learned about one village.
+pub data Note { named: Toll? = none, refused: List<Toll> = [], gossip: Gossip = :nothing }
+
+pub type Game {
+  pub readonly region: Region,
+  year: Year,
+  pub readonly notes: List<Note>,
+  pub readonly trials: List<Trial> = [],
+  pub readonly harvest_route: Route? = none,
+}
+  claim @notes.size == @year.tolls.size
+  // A toll that's shown as named never misleads the player, whatever the load.
+  claim every village, note in @notes {
+    if note.named is some(named) { named.matches(@year.tolls[village]) }
+  }
+  // The harvest only leaves once every toll has been named.
+  claim @harvest_route is none or @notes.all(note => note.named is not none)
+
+Trial is Json
+Gossip is Json
+Note is Json
+pub Game is Json
+
+pub fn Game.new(region: Region) -> Game { begin(region, region.country().first_year) }
+
+pub fn Game.next_year(self) -> Game {
+  begin(@region, draw_year(@region.country().roads(), @notes.size, @year.number + 1))
+}
+
+fn begin(region: Region, take year: Year) -> Game {
+  Game { region, notes: List.filled(year.tolls.size, Note {}), year }
+}
+
+pub fn Game.year_number(self) -> Int { @year.number }
+
+pub fn Game.harvest(self) -> Load { @year.harvest }
+
+pub fn Game.is_named(self, village: Village) -> Bool { @notes[village].named is not none }
+
+pub fn Game.stage(self) -> Stage {
+  if @harvest_route is not none { return :sold }
+  if @notes.all(note => note.named is not none) { :planning } else { :deducing }
+}
+
+// The marsh floods as soon as the last toll is named.
+pub fn Game.open_roads(self) -> List<Road> {
+  roads = @region.country().roads()
+  if @stage() == :deducing { roads } else { high_roads(roads) }
+}
+
+// Returns none if there's no such route, or if the time for trials is over.
+pub fn Game.send_trial(edit self, route: Route, load: Load) -> Trial? {
+  claim (result is not none) == old (@stage() == :deducing and is_route(@open_roads(), route))
+  claim if result is some(trial) {
+    trial == Trial { route, sent: load, arrived: arrival(@year.tolls, route, load) }
+      and @trials == old @trials + [trial]
+  } else {
+    @trials == old @trials
+  }
+
+  claim identical(self, Game { ..old self, trials: @trials })
+
+  if @stage() != :deducing or not is_route(@open_roads(), route) { return none }
+  trial = Trial { route, sent: load, arrived: arrival(@year.tolls, route, load) }
+  @trials.push(trial)
+  trial
+}
+
+// Returns whether the village accepts the toll. The same mistake isn't counted twice.
+pub fn Game.propose(edit self, village: Village, toll: Toll) -> Bool {
+  require village < @notes.size
+  claim result == every load: Load { toll.cut(load) == @year.tolls[village].cut(load) }
+  claim @is_named(village) == (result or old @is_named(village))
+  claim every other, note in old @notes { other == village or @notes[other] == note }
+  claim identical(self, Game { ..old self, notes: @notes })
+
+  is_right = toll.matches(@year.tolls[village])
+  if @is_named(village) { return is_right }
+
+  edit note = @notes[village]
+  if is_right { note.named = toll } else if not note.has_refused(toll) { note.refused.push(toll) }
+
+  is_right
+}
+
+pub fn Note.has_refused(self, toll: Toll) -> Bool { @refused.any(other => other.matches(toll)) }
+
+// The innkeeper tells the kind of toll first, and the whole of it if asked again.
+pub fn Game.ask_at_inn(edit self, village: Village) {
+  toll = @year.tolls[village]
+  edit note = @notes[village]
+  if note.named is not none { return }
+  note.gossip = if note.gossip is :nothing { :kind(toll.kind()) } else { :everything(toll) }
+}
+
+pub fn Game.lead(self) -> Lead? {
+  var named = List<Village>()
+  for village in 0..@notes.size {
+    if @is_named(village) { named.push(village) }
+  }
+
+  next_lead(@open_roads(), @year.tolls, named)
+}
+
+// There's one harvest a year, so this returns false if it has already gone.
+pub fn Game.send_harvest(edit self, route: Route) -> Bool {
+  claim result == old (@stage() == :planning and is_route(@open_roads(), route))
+  claim @harvest_route == (if result { some(route) } else { old @harvest_route })
+
+  if @stage() != :planning or not is_route(@open_roads(), route) { return false }
+  @harvest_route = route
+  true
+}
+
+// The harvest's way along one route, under the true tolls.
+pub data Receipt { route: Route, steps: List<Deduction>, arrived: Load }
+
+pub data Outcome {
+  chosen: Receipt,
+  best: Receipt,
+  // What would have arrived by each of the open routes.
+  arrivals: List<Load>,
+}
+
+// It's none until the harvest has gone.
+pub fn Game.outcome(self) -> Outcome? {
+  claim if @harvest_route is some(route) and is_route(@open_roads(), route) { result is not none }
+  claim if result is some(outcome) {
+    @harvest_route == outcome.chosen.route
+      and is_route(@open_roads(), outcome.best.route)
+      and outcome.chosen.arrived == arrival(@year.tolls, outcome.chosen.route, @year.harvest)
+      and outcome.best.arrived == arrival(@year.tolls, outcome.best.route, @year.harvest)
+  }
+
+  // Nobody is shown a "best" route that another would have beaten.
+  claim every other: Route {
+    if result is some(outcome) and is_route(@open_roads(), other) {
+      arrival(@year.tolls, other, @year.harvest) <= outcome.best.arrived
+    }
+  }
+
+  chosen = try @harvest_route
+  roads = @open_roads()
+  best = try best_route(roads, @year.tolls, @year.harvest)
+  Outcome {
+    chosen: receipt(@year, chosen),
+    best: receipt(@year, best),
+    arrivals: all_routes(roads).map(route => arrival(@year.tolls, route, @year.harvest)),
+  }
+}
+
+fn receipt(year: Year, route: Route) -> Receipt {
+  Receipt {
+    route,
+    steps: deductions(year.tolls, route, year.harvest),
+    arrived: arrival(year.tolls, route, year.harvest),
+  }
+}

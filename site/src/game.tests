@@ -1,0 +1,59 @@
+// In the vale's first year, Ashby takes a third, Bramley all above fifty, and Clove one per dozen.
+fn solved_vale() -> Game {
+  var game = Game(:vale)
+  expect game.propose(0, :share(3, :down))
+  expect game.propose(1, :above(50))
+  expect game.stage() == :deducing
+  expect game.propose(2, :share(12, :down))
+  game
+}
+
+test "a trial tells what arrived, and only runs on a whole route" {
+  var game = Game(:vale)
+  expect game.send_trial([0, 2], 100)?.arrived == 62
+  expect game.send_trial([2], 100) is none
+  expect game.trials == [Trial { route: [0, 2], sent: 100, arrived: 62 }]
+}
+
+test "the same mistake in other words is counted once" {
+  var game = Game(:vale)
+  expect not game.propose(0, :share(4, :down))
+  expect not game.propose(0, :per_batch(1, 4, :full))
+  expect game.notes[0] == Note { refused: [:share(4, :down)] }
+}
+
+test "nothing changes a village once it's named" {
+  var game = solved_vale()
+  expect not game.propose(1, :flat(1))
+  game.ask_at_inn(1)
+  expect game.notes[1] == Note { named: :above(50) }
+}
+
+test "the innkeeper tells the kind, and then the toll" {
+  var game = Game(:vale)
+  game.ask_at_inn(1)
+  expect game.notes[1].gossip == :kind(:above)
+  game.ask_at_inn(1)
+  expect game.notes[1] == Note { gossip: :everything(:above(50)) }
+}
+
+test "the harvest waits for the tolls, keeps off the marsh, and goes once" {
+  var early = Game(:vale)
+  expect not early.send_harvest([0, 2])
+
+  var game = solved_vale()
+  expect game.send_trial([0, 2], 72) is none
+  expect not game.send_harvest([1]) and game.outcome() is none
+  expect game.send_harvest([0, 2])
+  expect not game.send_harvest([1, 2])
+
+  outcome = game.outcome() else panic("the harvest has gone")
+  expect (outcome.chosen.arrived, outcome.best.arrived) == (44, 46)
+  expect outcome.best.route == [1, 2]
+  expect outcome.arrivals.sorted() == [32, 44, 44, 46]
+}
+
+test "the next year starts from nothing" {
+  game = solved_vale().next_year()
+  expect game.year_number() == 2 and game.notes.all(note => note == Note {})
+}
