@@ -1,0 +1,14 @@
+main { max-width: 1400px; margin: 0 auto; padding: 12px 20px 40px }
+
+header { display: flex; flex-wrap: wrap; align-items: center; gap: 4px 20px; margin-bottom: 12px }
+
+h1 { display: flex; align-items: center; gap: 8px; margin: 0 auto 0 0; font-size: 1.7rem }
+h1 img { width: 1.4em }
+
+.board { display: grid; grid-template-columns: minmax(0, 1fr) 440px; gap: 16px; align-items: start }
+
+@media (max-width: 980px) {
+  main { padding-inline: 10px }
+  h1 { font-size: 1.35rem }
+  .board { grid-template-columns: minmax(0, 1fr) }
+}

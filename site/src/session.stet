@@ -1,0 +1,12 @@
+// The map that's open, and the game on it.
+import ./atlas { Region }
+import ./game { Game }
+
+pub var region = Region.vale
+var games = Region.all.map(each_region => Game(each_region))
+
+pub live game = @games[Int(@region)]
+pub live country = @region.country()
+pub live stage = @game.stage()
+
+pub fn open(chosen: Region) { @region = chosen }
