@@ -33,3 +33,5 @@
   box-shadow: 0 2px 0 var(--rule);
   min-width: 0;
 }
+
+.village-name { color: var(--village); font-family: var(--font-heading); font-weight: bold }

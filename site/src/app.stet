@@ -2,6 +2,7 @@ import widgets/tabs
 import ./atlas { Region }
 import ./map { RoadMap }
 import ./session
+import ./yard { Yard }
 
 view Page() {
   <main class="light">
@@ -20,7 +21,7 @@ view Page() {
     </header>
     <tabs.Panel id="maps">
       <div class="board">
-        <section class="panel"><RoadMap/></section>
+        <section class="panel"><RoadMap/><Yard/></section>
       </div>
     </tabs.Panel>
   </main>

@@ -1,4 +1,5 @@
 import test_tabs { css, open_tab }
+import ./player { go_through, text_of }
 
 with test_tabs
 
@@ -8,4 +9,48 @@ test "each tab draws its own map, with a bridge wherever a road meets the river"
   tab.click("Chive Downs")
   expect (tab.count(css(".road")), tab.count(css(".marsh")), tab.count(css(".bridge")))
     == (12, 1, 5)
+}
+
+test "clicks lay a route, which joins the market as soon as it can" {
+  tab = open_tab("/")
+  tab.click("Chive Downs")
+  go_through(tab, ["Amble", "Chalk"])
+  expect text_of(tab, ".route") == "Farm → Amble → Chalk → pick the next village"
+  expect text_of(tab, ".beckoning") == "Barrow | Dewpond | Ewell"
+  expect tab.count(css(".leg")) == 2
+  go_through(tab, ["Ewell"])
+  expect text_of(tab, ".route") == "Farm → Amble → Chalk → Ewell → Market"
+  expect tab.count(css(".leg")) == 4
+}
+
+test "a second click takes a village off, and a click to the side branches from an earlier stop" {
+  tab = open_tab("/")
+  tab.click("Chive Downs")
+  go_through(tab, ["Amble", "Chalk", "Dewpond", "Barrow"])
+  expect text_of(tab, ".route") == "Farm → Amble → Chalk → Barrow → Market"
+  go_through(tab, ["Chalk"])
+  expect text_of(tab, ".route") == "Farm → Amble → pick the next village"
+  tab.click("Clear route")
+  expect tab.count(css(".leg")) == 0
+}
+
+test "a village that no road reaches says so" {
+  tab = open_tab("/")
+  go_through(tab, ["Clove"])
+  expect text_of(tab, ".route") == "No road leads to Clove from your route so far."
+}
+
+test "a road that's driven backward is drawn from the right end" {
+  tab = open_tab("/")
+  go_through(tab, ["Bramley", "Ashby"])
+  expect tab.count(css(`.leg[d^="M 360.0 440.0"][d$="310.0 150.0"]`)) == 1
+}
+
+test "each map keeps its own route" {
+  tab = open_tab("/")
+  go_through(tab, ["Ashby"])
+  tab.click("Leek Fen")
+  expect tab.count(css(".leg")) == 0
+  tab.click("Shallot Vale")
+  expect text_of(tab, ".route") == "Farm → Ashby → Market"
 }

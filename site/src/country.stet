@@ -40,3 +40,15 @@ pub fn Country.position(self, place: Place) -> Point {
 pub fn Country.curve(self, track: Track) -> Curve {
   Curve.bent(@position(track.road.from), @position(track.road.to), track.bend)
 }
+
+// The curves that a cart follows through these stops, and on to the market if `reaches_market`.
+pub fn Country.legs(self, stops: [Village], reaches_market: Bool = true) -> List<Curve> {
+  var places = [Place.farm] + stops.map(village => Place.village(village))
+  if reaches_market { places.push(:market) }
+  List.filled_by(places.size - 1, i => @leg(places[i], places[i + 1]))
+}
+
+fn Country.leg(self, from: Place, to: Place) -> Curve {
+  track = @tracks.first_where(it => it.road.joins(from, to)) else panic("routes keep to the roads")
+  if track.road.from == from { @curve(track) } else { @curve(track).reversed() }
+}

@@ -1,2 +1,57 @@
 .map { position: relative; container-type: inline-size; overflow: hidden; border-radius: 13px 13px 0 0 }
 .map > svg { display: block; width: 100% }
+
+.leg { fill: none; stroke: var(--onion); stroke-width: 6; stroke-linecap: round; stroke-dasharray: 9 11 }
+
+.pin {
+  position: absolute;
+  display: flex;
+  flex-direction: column;
+  align-items: center;
+  gap: 2px;
+  width: 0;
+  font-size: clamp(11px, 1.9cqw, 17px);
+  white-space: nowrap;
+}
+
+.plate {
+  position: relative;
+  min-height: 0;
+  height: auto;
+  max-width: none;
+  padding: 0.12em 0.65em;
+  border: 1.5px solid var(--village, var(--faded-ink));
+  border-radius: 1em;
+  background: var(--paper);
+  color: var(--ink);
+  font: bold 1em/1.3 var(--font-heading);
+  white-space: nowrap;
+}
+
+/* The houses above a name are part of its button. */
+button.plate::before { content: ""; position: absolute; inset: -7cqw calc(50% - 6.5cqw) -4px }
+button.plate:enabled:hover { box-shadow: 0 0 0 3px color-mix(in srgb, var(--village) 40%, transparent) }
+button.plate:disabled { opacity: 1 }
+.plate[aria-pressed="true"] { background: var(--village); color: white }
+
+.order {
+  position: absolute;
+  top: -0.7em;
+  left: -0.8em;
+  width: 1.5em;
+  border-radius: 50%;
+  background: var(--ink);
+  font: bold 0.8em/1.5 var(--font-sans);
+}
+
+@media (prefers-reduced-motion: no-preference) {
+  .leg { animation: march 1.2s linear infinite }
+  .beckoning:enabled { animation: beckon 1.6s ease-out infinite }
+}
+
+@keyframes march { to { stroke-dashoffset: -20 } }
+
+@keyframes beckon {
+  from { box-shadow: 0 0 0 0 var(--village) }
+  to { box-shadow: 0 0 0 0.7em transparent }
+}

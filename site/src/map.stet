@@ -1,18 +1,53 @@
 // The map, with everything that stands or moves on it.
 import ./buildings { Buildings }
-import ./geometry { map_height, map_width }
+import ./desk
+import ./geometry { Point, map_height, map_width }
 import ./landscape { Landscape }
+import ./roads { Village, can_go_on }
 import ./session
 
 pub view RoadMap() {
+  live country = session.country
+
   <div class="map">
-    <svg
-      viewBox="0 0 {map_width} {map_height}"
-      role="img"
-      aria-label="Map of {session.country.title}"
-    >
-      <Landscape country={session.country} is_autumn={session.stage != :deducing}/>
-      <Buildings country={session.country}/>
+    <svg viewBox="0 0 {map_width} {map_height}" role="img" aria-label="Map of {@country.title}">
+      <Landscape country={@country} is_autumn={session.stage != :deducing}/>
+      for i, leg in @country.legs(desk.stops, reaches_market: desk.has_route) key i {
+        <path class="leg" d={leg.svg()}/>
+      }
+      <Buildings country={@country}/>
     </svg>
+    <Pin at={@country.farm}><span class="plate">"Your farm"</span></Pin>
+    for village, site in @country.sites key village {
+      <Pin at={site.at}><VillageButton village={village}/></Pin>
+    }
+    <Pin at={@country.market}><span class="plate">"Market"</span></Pin>
   </div>
+}
+
+// Labels and buttons are HTML over the drawing, so that they stay legible when the map is small.
+view Pin(at: Point, children: view()) {
+  <div
+    class="pin"
+    style.left="{100.0 * at.x / map_width}%"
+    style.top="{100.0 * at.y / map_height}%"
+  >
+    children()
+  </div>
+}
+
+view VillageButton(village: Village) {
+  live name = session.country.name(village)
+  live position = desk.stops.find(village)
+
+  <button
+    class="plate village-{village}"
+    class.beckoning={not desk.has_route and can_go_on(session.open_roads, desk.stops, village)}
+    aria-label="Go through {@name}"
+    aria-pressed={@position is not none}
+    on.click={desk.pick(village)}
+  >
+    if @position is some(position) { <span class="order">"{position + 1}"</span> }
+    {@name}
+  </button>
 }

@@ -8,5 +8,6 @@ var games = Region.all.map(each_region => Game(each_region))
 pub live game = @games[Int(@region)]
 pub live country = @region.country()
 pub live stage = @game.stage()
+pub live open_roads = @game.open_roads()
 
 pub fn open(chosen: Region) { @region = chosen }

@@ -1,0 +1,8 @@
+// The steps that the page tests share.
+import test_tabs { BrowserTab, css }
+
+pub fn go_through(tab: BrowserTab, names: [Str]) {
+  for name in names { tab.click("Go through {name}") }
+}
+
+pub fn text_of(tab: BrowserTab, selector: Str) -> Text { tab.texts(css(selector)).join(" | ") }
