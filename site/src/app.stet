@@ -1,5 +1,6 @@
 import widgets/tabs
 import ./atlas { Region }
+import ./journey
 import ./map { RoadMap }
 import ./session
 import ./yard { Yard }
@@ -14,7 +15,7 @@ view Page() {
         aria-label="Maps"
         items={Region.all}
         selected={session.region}
-        on.select={session.open(value)}
+        on.select={journey.move_to(value)}
       >
         view label(region) { {region.country().title} }
       </tabs.Tabs>

@@ -1,7 +1,9 @@
 // The map, with everything that stands or moves on it.
 import ./buildings { Buildings }
+import ./cart { Cart }
 import ./desk
 import ./geometry { Point, map_height, map_width }
+import ./journey
 import ./landscape { Landscape }
 import ./roads { Village, can_go_on }
 import ./session
@@ -16,6 +18,12 @@ pub view RoadMap() {
         <path class="leg" d={leg.svg()}/>
       }
       <Buildings country={@country}/>
+      if journey.wagon is some(wagon) {
+        facing = if wagon.faces_left { -1 } else { 1 }
+        <g class="wagon" transform="translate({wagon.at.svg()}) scale({facing} 1)">
+          <Cart cargo={wagon.cargo} is_rolling/>
+        </g>
+      }
     </svg>
     <Pin at={@country.farm}><span class="plate">"Your farm"</span></Pin>
     for village, site in @country.sites key village {
@@ -45,6 +53,7 @@ view VillageButton(village: Village) {
     class.beckoning={not desk.has_route and can_go_on(session.open_roads, desk.stops, village)}
     aria-label="Go through {@name}"
     aria-pressed={@position is not none}
+    disabled={journey.is_on_road}
     on.click={desk.pick(village)}
   >
     if @position is some(position) { <span class="order">"{position + 1}"</span> }

@@ -1,8 +1,16 @@
 // The steps that the page tests share.
-import test_tabs { BrowserTab, css }
+import test_tabs { BrowserTab, css, wait }
 
 pub fn go_through(tab: BrowserTab, names: [Str]) {
   for name in names { tab.click("Go through {name}") }
 }
 
 pub fn text_of(tab: BrowserTab, selector: Str) -> Text { tab.texts(css(selector)).join(" | ") }
+
+pub fn send(tab: BrowserTab, loads: [Int]) {
+  for load in loads {
+    tab.type("Onions to send", "{load}")
+    tab.click("Send a trial load")
+    wait(2s)
+  }
+}

@@ -1,6 +1,8 @@
 // The map that's open, and the game on it.
 import ./atlas { Region }
 import ./game { Game }
+import ./roads { Route }
+import ./toll { Load }
 
 pub var region = Region.vale
 var games = Region.all.map(each_region => Game(each_region))
@@ -11,3 +13,5 @@ pub live stage = @game.stage()
 pub live open_roads = @game.open_roads()
 
 pub fn open(chosen: Region) { @region = chosen }
+
+pub fn send_trial(route: Route, load: Load) { _ = @games[Int(@region)].send_trial(route, load) }

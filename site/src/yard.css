@@ -2,3 +2,13 @@
 
 .route-line { display: flex; flex-wrap: wrap; align-items: center; gap: 0 4px }
 .route { flex: 1 1 18rem; margin: 0; font: 1.05rem var(--font-heading) }
+
+.loading { display: flex; flex-flow: row wrap; align-items: center; gap: 8px 14px; max-width: none }
+.loading input[type="range"] { flex: 20 1 11rem; width: auto; accent-color: var(--onion) }
+.loading button { flex: 1 0 auto; margin: 0 }
+.heap { width: 76px; margin-top: -10px }
+.count { display: flex; align-items: center; gap: 6px }
+.count input { width: 5.2rem; font-size: 1.15rem; font-weight: bold }
+
+.news { margin: 0; padding: 8px 12px; border-radius: 8px; background: var(--parchment); text-align: center }
+.news strong { color: var(--onion); font-weight: bold }
