@@ -35,3 +35,8 @@
 }
 
 .village-name { color: var(--village); font-family: var(--font-heading); font-weight: bold }
+
+.padded { padding: 12px 16px 14px }
+.panel > header { display: flex; flex-wrap: wrap; align-items: baseline; justify-content: space-between; gap: 0 12px }
+.panel h2 { margin: 0; font-size: 1.2rem }
+.panel > header p { margin: 0; color: var(--faded-ink) }

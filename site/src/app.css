@@ -6,6 +6,7 @@ h1 { display: flex; align-items: center; gap: 8px; margin: 0 auto 0 0; font-size
 h1 img { width: 1.4em }
 
 .board { display: grid; grid-template-columns: minmax(0, 1fr) 440px; gap: 16px; align-items: start }
+.column { display: grid; grid-template-columns: minmax(0, 1fr); gap: 16px }
 
 @media (max-width: 980px) {
   main { padding-inline: 10px }

@@ -1,8 +1,10 @@
 import widgets/tabs
+import widgets/toasts
 import ./atlas { Region }
 import ./journey
 import ./map { RoadMap }
 import ./session
+import ./toll_book { TollBook }
 import ./yard { Yard }
 
 view Page() {
@@ -23,7 +25,9 @@ view Page() {
     <tabs.Panel id="maps">
       <div class="board">
         <section class="panel"><RoadMap/><Yard/></section>
+        <div class="column"><TollBook/></div>
       </div>
     </tabs.Panel>
+    <toasts.ToastList/>
   </main>
 }

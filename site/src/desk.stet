@@ -1,11 +1,18 @@
 // What the player has laid out but not yet acted on.
 import ./atlas { Region }
+import ./draft { Draft }
 import ./game { Stage }
 import ./roads { Route, Village, is_route }
 import ./session
 import ./steering { steer }
+import ./toll { Toll }
 
-data Desk { stops: Route = [], out_of_reach: Village? = none }
+data Desk {
+  stops: Route = [],
+  out_of_reach: Village? = none,
+  village: Village = 0,
+  drafts: Map<Village, Draft> = Map(),
+}
 
 // Each stage of each game has its own desk, so that nothing carries over to where it doesn't fit.
 var desks = Map<(Region, Int, Stage), Desk>()
@@ -19,6 +26,24 @@ pub live has_route = is_route(session.open_roads, @stops)
 // The village that was last picked, if there was no road to it.
 pub live out_of_reach = @desk.out_of_reach
 
+// The village at which the toll book is open.
+pub live village = @desk.village
+
+// What the player takes each village's toll to be, whether it's named or only pencilled in.
+pub live beliefs: List<Toll?> = List.filled_by(session.game.notes.size, i => belief(i))
+
+fn belief(village: Village) -> Toll? {
+  if session.game.notes[village].named is some(toll) { toll } else { draft_for(village).toll() }
+}
+
+pub fn draft_for(village: Village) -> Draft { @desk.drafts.get(village) else Draft {} }
+
+pub fn pencil(village: Village, draft: Draft) {
+  @desks.get_or_insert(@occasion, Desk {}).drafts[village] = draft
+}
+
+pub fn turn_to(village: Village) { @desks[@occasion] = Desk { ..@desk, village } }
+
 pub fn pick(village: Village) {
   if steer(session.open_roads, @stops, village) is some(route) {
     set_route(route)
@@ -27,6 +52,9 @@ pub fn pick(village: Village) {
   }
 }
 
+// The toll book follows the route, to a village on it that has yet to be named.
 pub fn set_route(route: Route) {
   @desks[@occasion] = Desk { ..@desk, stops: route, out_of_reach: none }
+  unnamed = route.filter(stop => not session.game.is_named(stop))
+  if not unnamed.has(@village) and unnamed.first() is some(first) { turn_to(first) }
 }

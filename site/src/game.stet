@@ -55,6 +55,11 @@ pub fn Game.harvest(self) -> Load { @year.harvest }
 
 pub fn Game.is_named(self, village: Village) -> Bool { @notes[village].named is not none }
 
+// The toll in the village's own words, which stays secret until it has been named.
+pub fn Game.official_toll(self, village: Village) -> Toll? {
+  if @is_named(village) { @year.tolls[village] } else { none }
+}
+
 pub fn Game.stage(self) -> Stage {
   if @harvest_route is not none { return :sold }
   if @notes.all(note => note.named is not none) { :planning } else { :deducing }

@@ -55,3 +55,23 @@ button.plate:disabled { opacity: 1 }
   from { box-shadow: 0 0 0 0 var(--village) }
   to { box-shadow: 0 0 0 0.7em transparent }
 }
+
+.sign {
+  min-height: 0;
+  height: auto;
+  max-width: none;
+  padding: 0.1em 0.5em;
+  border: 1px dashed var(--faded-ink);
+  border-radius: 4px;
+  background: #fffbf0e0;
+  color: var(--faded-ink);
+  font: italic 0.82em/1.3 var(--font-sans);
+  white-space: nowrap;
+}
+
+.sign.settled { border-style: solid; background: #5b4331; color: #fff3dc; font-style: normal }
+
+/* A small map has no room for the signs, and the toll book says the same. */
+@container (max-width: 520px) {
+  .sign { display: none }
+}

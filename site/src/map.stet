@@ -7,6 +7,7 @@ import ./journey
 import ./landscape { Landscape }
 import ./roads { Village, can_go_on }
 import ./session
+import ./wording
 
 pub view RoadMap() {
   live country = session.country
@@ -27,7 +28,7 @@ pub view RoadMap() {
     </svg>
     <Pin at={@country.farm}><span class="plate">"Your farm"</span></Pin>
     for village, site in @country.sites key village {
-      <Pin at={site.at}><VillageButton village={village}/></Pin>
+      <Pin at={site.at}><VillageButton village={village}/><Sign village={village}/></Pin>
     }
     <Pin at={@country.market}><span class="plate">"Market"</span></Pin>
   </div>
@@ -42,6 +43,15 @@ view Pin(at: Point, children: view()) {
   >
     children()
   </div>
+}
+
+view Sign(village: Village) {
+  live is_named = session.game.is_named(village)
+
+  <span class="sign" class.settled={@is_named}>
+    if desk.beliefs[village] is some(toll) { {wording.sign(toll)} } else { "toll" }
+    if not @is_named { "?" }
+  </span>
 }
 
 view VillageButton(village: Village) {

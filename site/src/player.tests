@@ -14,3 +14,15 @@ pub fn send(tab: BrowserTab, loads: [Int]) {
     wait(2s)
   }
 }
+
+// Each entry is the label of a field, and what to put in it.
+pub fn pencil(tab: BrowserTab, village: Str, kind: Str, entries: [(Str, Str)]) {
+  tab.click(css("[role=tab]", text: village))
+  tab.click(kind)
+  for (field, text) in entries { tab.type(field, text) }
+}
+
+pub fn name_toll(tab: BrowserTab, village: Str, kind: Str, entries: [(Str, Str)]) {
+  pencil(tab, village, kind, entries)
+  tab.click("Name this toll")
+}

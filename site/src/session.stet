@@ -1,8 +1,8 @@
 // The map that's open, and the game on it.
 import ./atlas { Region }
 import ./game { Game }
-import ./roads { Route }
-import ./toll { Load }
+import ./roads { Route, Village }
+import ./toll { Load, Toll }
 
 pub var region = Region.vale
 var games = Region.all.map(each_region => Game(each_region))
@@ -15,3 +15,5 @@ pub live open_roads = @game.open_roads()
 pub fn open(chosen: Region) { @region = chosen }
 
 pub fn send_trial(route: Route, load: Load) { _ = @games[Int(@region)].send_trial(route, load) }
+
+pub fn propose(village: Village, toll: Toll) -> Bool { @games[Int(@region)].propose(village, toll) }

@@ -1,0 +1,62 @@
+import test_tabs { css, open_tab }
+import ./player { go_through, name_toll, pencil, text_of }
+
+with test_tabs
+
+test "the wrong rounding is refused, and the right one is accepted" {
+  tab = open_tab("/")
+  name_toll(tab, "Ashby", "A share", [("Share", "a third"), ("Rounding", "up")])
+  expect text_of(tab, ".refusal").starts_with("The gatekeeper shakes her head.")
+  expect text_of(tab, ".refused") == "Refused: 1/3, round up"
+  expect tab.is_disabled("Name this toll") and tab.is_visible("0 of 3 named")
+
+  tab.type("Rounding", "down")
+  expect text_of(tab, ".refusal") == ""
+  expect text_of(tab, ".sign") == "1/3, round down? | toll? | toll?"
+  tab.click("Name this toll")
+  expect text_of(tab, ".named p") == "Ashby takes a third of the load, rounded down."
+  expect text_of(tab, ".sign") == "1/3, round down | toll? | toll?"
+  expect tab.is_visible("1 of 3 named")
+}
+
+test "a toll in other words is accepted" {
+  tab = open_tab("/")
+  name_toll(tab, "Clove", "A share", [("Share", "a twelfth")])
+  expect tab.is_visible("They call it “1 onion for every full dozen”, which comes to the same.")
+}
+
+test "a toll that's half filled in, or out of range, isn't put to the gatekeeper" {
+  tab = open_tab("/")
+  expect tab.is_disabled("Name this toll")
+  name_toll(tab, "Bramley", "All above a limit", [("Limit", each("", "0", "120", "4.5"))])
+  expect tab.count(css(".refused")) == 0
+  expect text_of(tab, ".sign") == "toll? | toll? | toll?"
+}
+
+test "each village keeps its own pencilled toll, until it's rubbed out" {
+  tab = open_tab("/")
+  pencil(tab, "Ashby", "A flat fee", [("Fee", "7")])
+  pencil(tab, "Bramley", "The leftovers", [("Sack", "9")])
+  tab.click("Leek Fen")
+  expect text_of(tab, ".sign") == "toll? | toll? | toll? | toll?"
+  tab.click("Shallot Vale")
+  expect text_of(tab, ".sign") == "7 flat? | leftovers of 9s? | toll?"
+  expect tab.value("Sack") == "9"
+  tab.click("The leftovers")
+  expect text_of(tab, ".sign") == "7 flat? | toll? | toll?"
+}
+
+test "the book turns to the village that the route is testing" {
+  tab = open_tab("/")
+  name_toll(tab, "Ashby", "A share", [("Share", "a third")])
+  go_through(tab, ["Ashby", "Clove"])
+  expect text_of(tab, ".sentence") == "What might Clove take? Pick a kind to pencil in."
+}
+
+test "going from a large map to a small one leaves no village behind" {
+  tab = open_tab("/")
+  tab.click("Garlic Marches")
+  pencil(tab, "Garth", "A flat fee", [])
+  tab.click("Shallot Vale")
+  expect text_of(tab, ".sentence") == "What might Ashby take? Pick a kind to pencil in."
+}
