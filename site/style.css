@@ -40,3 +40,6 @@
 .panel > header { display: flex; flex-wrap: wrap; align-items: baseline; justify-content: space-between; gap: 0 12px }
 .panel h2 { margin: 0; font-size: 1.2rem }
 .panel > header p { margin: 0; color: var(--faded-ink) }
+
+.fits { color: var(--right) }
+.misfits { color: var(--wrong) }

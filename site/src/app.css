@@ -5,8 +5,8 @@ header { display: flex; flex-wrap: wrap; align-items: center; gap: 4px 20px; mar
 h1 { display: flex; align-items: center; gap: 8px; margin: 0 auto 0 0; font-size: 1.7rem }
 h1 img { width: 1.4em }
 
-.board { display: grid; grid-template-columns: minmax(0, 1fr) 440px; gap: 16px; align-items: start }
-.column { display: grid; grid-template-columns: minmax(0, 1fr); gap: 16px }
+.board { display: grid; grid-template: auto 1fr / minmax(0, 1fr) 440px; gap: 16px; align-items: start }
+.column { grid-row: span 2; display: grid; grid-template-columns: minmax(0, 1fr); gap: 16px }
 
 @media (max-width: 980px) {
   main { padding-inline: 10px }

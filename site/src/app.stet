@@ -2,6 +2,7 @@ import widgets/tabs
 import widgets/toasts
 import ./atlas { Region }
 import ./journey
+import ./ledger { Ledger }
 import ./map { RoadMap }
 import ./session
 import ./toll_book { TollBook }
@@ -22,12 +23,15 @@ view Page() {
         view label(region) { {region.country().title} }
       </tabs.Tabs>
     </header>
-    <tabs.Panel id="maps">
-      <div class="board">
-        <section class="panel"><RoadMap/><Yard/></section>
-        <div class="column"><TollBook/></div>
-      </div>
-    </tabs.Panel>
+    <tabs.Panel id="maps"><Board/></tabs.Panel>
     <toasts.ToastList/>
   </main>
+}
+
+view Board() {
+  <div class="board">
+    <section class="panel"><RoadMap/><Yard/></section>
+    <div class="column"><TollBook/></div>
+    <Ledger/>
+  </div>
 }

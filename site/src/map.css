@@ -72,6 +72,6 @@ button.plate:disabled { opacity: 1 }
 .sign.settled { border-style: solid; background: #5b4331; color: #fff3dc; font-style: normal }
 
 /* A small map has no room for the signs, and the toll book says the same. */
-@container (max-width: 520px) {
+@media (max-width: 560px) {
   .sign { display: none }
 }

@@ -1,0 +1,24 @@
+// Sets the player's beliefs against their trials. Nothing here sees the true tolls.
+import fields
+import ./game { Trial }
+import ./roads { Village }
+import ./toll { Load, Toll }
+
+// What would arrive if the beliefs were right. It's none if a village on the route has none.
+pub fn expected_arrival(beliefs: [Toll?], route: [Village], load: Load) -> Load? {
+  var left = load
+  for village in route { left -= (try beliefs[village]).cut(left) }
+
+  left
+}
+
+pub data Entry { number: Int, sent: Int, arrived: Int, lost: Int, expected_loss: Int? }
+pub Entry is fields.Fields
+
+pub fn entries(trials: [Trial], beliefs: [Toll?]) -> List<Entry> {
+  List.filled_by(trials.size, i => {
+    Trial { route, sent, arrived } = trials[i]
+    expected_loss = expected_arrival(beliefs, route, sent).map(expected => sent - expected)
+    Entry { number: i + 1, sent, arrived, lost: sent - arrived, expected_loss }
+  })
+}

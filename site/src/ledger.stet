@@ -1,0 +1,69 @@
+// The table of trials, each checked against the tolls that the player has in mind.
+import extra/data_table { column }
+import ./desk
+import ./evidence { Entry }
+import ./journey
+import ./session
+import ./village_name { RouteName }
+
+pub view Ledger() {
+  live entries = evidence.entries(session.game.trials, desk.beliefs)
+  live columns = [
+    column("number", "No."),
+    column("route", "Route", cell_class: "wrap", has_data: false),
+    column("sent", "Sent"),
+    column("arrived", "Arrived"),
+    column("lost", "Lost"),
+    column("check", "Your tolls", cell_class: "wrap", has_data: false),
+  ]
+  live table = data_table.table(
+    @entries,
+    entry => "{entry.number}",
+    @columns,
+    default_sort: "-number",
+    is_paged: false,
+  )
+
+  <section class="panel padded ledger">
+    <header>
+      <h2>"Ledger"</h2>
+      <p>{@entries.size.with_noun("trial load", "trial loads")}</p>
+    </header>
+    <data_table.Table
+      table={@table}
+      label="Trial loads"
+      empty="Each trial load will be written down here."
+      cards={false}
+      style.max-height="24rem"
+    >
+      view cell(entry, field) {
+        match field {
+          "route" => <RouteButton number={entry.number}/>
+          "check" => <Check entry={entry}/>
+          else => "{@table.cell_text(entry, field)}"
+        }
+      }
+    </data_table.Table>
+  </section>
+}
+
+view RouteButton(number: Int) {
+  trial = session.game.trials.get(number - 1) else return
+
+  <button
+    class="plain"
+    aria-label="Take {session.country.route_name(trial.route)} again, as in trial {number}"
+    disabled={journey.is_on_road}
+    on.click={desk.set_route(trial.route)}
+  >
+    <span><RouteName route={trial.route}/></span>
+  </button>
+}
+
+view Check(entry: Entry) {
+  match entry.expected_loss {
+    none => <span class="muted">"–"</span>
+    some(loss) if loss == entry.lost => <span class="fits">"✓ fit"</span>
+    some(loss) => <span class="misfits">"✗ would lose {loss}"</span>
+  }
+}
