@@ -1,6 +1,8 @@
 import widgets/tabs
 import widgets/toasts
+import widgets/tooltips
 import ./atlas { Region }
+import ./chart { LossChart }
 import ./journey
 import ./ledger { Ledger }
 import ./map { RoadMap }
@@ -25,13 +27,14 @@ view Page() {
     </header>
     <tabs.Panel id="maps"><Board/></tabs.Panel>
     <toasts.ToastList/>
+    <tooltips.Tooltips/>
   </main>
 }
 
 view Board() {
   <div class="board">
     <section class="panel"><RoadMap/><Yard/></section>
-    <div class="column"><TollBook/></div>
+    <div class="column"><TollBook/><LossChart/></div>
     <Ledger/>
   </div>
 }

@@ -2,7 +2,7 @@
 import fields
 import ./game { Trial }
 import ./roads { Village }
-import ./toll { Load, Toll }
+import ./toll { Load, Toll, cart_capacity }
 
 // What would arrive if the beliefs were right. It's none if a village on the route has none.
 pub fn expected_arrival(beliefs: [Toll?], route: [Village], load: Load) -> Load? {
@@ -21,4 +21,14 @@ pub fn entries(trials: [Trial], beliefs: [Toll?]) -> List<Entry> {
     expected_loss = expected_arrival(beliefs, route, sent).map(expected => sent - expected)
     Entry { number: i + 1, sent, arrived, lost: sent - arrived, expected_loss }
   })
+}
+
+// What the beliefs would lose on this route from each load, starting at a load of 0.
+pub fn expected_losses(beliefs: [Toll?], route: [Village]) -> List<Int>? {
+  var losses = List<Int>()
+  for load in 0..=cart_capacity {
+    losses.push(load - (try expected_arrival(beliefs, route, load)))
+  }
+
+  losses
 }
