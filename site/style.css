@@ -15,7 +15,7 @@
   --wrong: #b3341c;
 }
 
-:root, .light { --background: var(--parchment); --foreground: var(--ink) }
+:root, .light { --background: var(--parchment); --foreground: var(--ink); --border: var(--rule); --secondary: #f3e9d2; --muted: #f7efdc; --accent: #ecdfc0 }
 
 /* Each village has one color, for its roofs and wherever it's named. */
 .village-0 { --village: #b8452f }
@@ -27,6 +27,7 @@
 .village-6 { --village: #535f6e }
 
 .panel {
+  --background: var(--paper);
   background: var(--paper);
   border: 1px solid var(--rule);
   border-radius: 14px;
@@ -38,7 +39,7 @@
 
 .padded { padding: 12px 16px 14px }
 .panel > header { display: flex; flex-wrap: wrap; align-items: baseline; justify-content: space-between; gap: 0 12px }
-.panel h2 { margin: 0; font-size: 1.2rem }
+.panel h2 { margin: 0; font: bold 1.3rem/1.4 var(--font-heading) }
 .panel > header p { margin: 0; color: var(--faded-ink) }
 
 .fits { color: var(--right) }

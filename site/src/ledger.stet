@@ -9,20 +9,15 @@ import ./village_name { RouteName }
 pub view Ledger() {
   live entries = evidence.entries(session.game.trials, desk.beliefs)
   live columns = [
-    column("number", "No."),
+    column("number", "No.", cell_class: "muted"),
     column("route", "Route", cell_class: "wrap", has_data: false),
     column("sent", "Sent"),
     column("arrived", "Arrived"),
     column("lost", "Lost"),
     column("check", "Your tolls", cell_class: "wrap", has_data: false),
   ]
-  live table = data_table.table(
-    @entries,
-    entry => "{entry.number}",
-    @columns,
-    default_sort: "-number",
-    is_paged: false,
-  )
+  live table =
+    data_table.table(@entries, entry => "{entry.number}", @columns, default_sort: "-number")
 
   <section class="panel padded ledger">
     <header>
@@ -34,7 +29,6 @@ pub view Ledger() {
       label="Trial loads"
       empty="Each trial load will be written down here."
       cards={false}
-      style.max-height="24rem"
     >
       view cell(entry, field) {
         match field {
@@ -44,6 +38,7 @@ pub view Ledger() {
         }
       }
     </data_table.Table>
+    if @entries.size > 10 { <data_table.Footer table={@table}/> }
   </section>
 }
 

@@ -26,7 +26,7 @@ pub view RoadMap() {
         </g>
       }
     </svg>
-    <Pin at={@country.farm}><span class="plate">"Your farm"</span></Pin>
+    <Pin at={@country.farm}><span class="plate">"Farm"</span></Pin>
     for village, site in @country.sites key village {
       <Pin at={site.at}><VillageButton village={village}/><Sign village={village}/></Pin>
     }
