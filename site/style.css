@@ -12,6 +12,7 @@
   --faded-ink: #6f5b46;
   --onion: #8f2f57;
   --right: #2f6b35;
+  --best-route: #4fae7b;
   --wrong: #b3341c;
 }
 
@@ -37,6 +38,7 @@
 
 .village-name { color: var(--village); font-family: var(--font-heading); font-weight: bold }
 
+.panel:focus { outline: none }
 .padded { padding: 12px 16px 14px }
 .panel > header { display: flex; flex-wrap: wrap; align-items: baseline; justify-content: space-between; gap: 0 12px }
 .panel h2 { margin: 0; font: bold 1.3rem/1.4 var(--font-heading) }

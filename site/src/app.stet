@@ -3,11 +3,13 @@ import widgets/toasts
 import widgets/tooltips
 import ./atlas { Region }
 import ./chart { LossChart }
+import ./harvest { HarvestPlan, OnTheRoad }
 import ./journey
 import ./ledger { Ledger }
 import ./map { RoadMap }
 import ./session
 import ./toll_book { TollBook }
+import ./verdict { Verdict }
 import ./yard { Yard }
 
 view Page() {
@@ -34,7 +36,18 @@ view Page() {
 view Board() {
   <div class="board">
     <section class="panel"><RoadMap/><Yard/></section>
-    <div class="column"><TollBook/><LossChart/></div>
+    <div class="column">
+      if journey.showing is some(showing) {
+        <OnTheRoad paid={showing.paid}/>
+      } else if session.outcome is some(outcome) {
+        <Verdict outcome={outcome}/>
+      } else if session.stage == :planning {
+        <HarvestPlan/>
+      } else {
+        <TollBook/>
+        <LossChart/>
+      }
+    </div>
     <Ledger/>
   </div>
 }

@@ -145,6 +145,8 @@ pub data Outcome {
   arrivals: List<Load>,
 }
 
+pub fn Outcome.is_perfect(self) -> Bool { @chosen.arrived == @best.arrived }
+
 // It's none until the harvest has gone.
 pub fn Game.outcome(self) -> Outcome? {
   claim if @harvest_route is some(route) and is_route(@open_roads(), route) { result is not none }

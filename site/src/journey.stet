@@ -1,18 +1,27 @@
 // The cart while it's on the road.
 import ./atlas { Region }
+import ./game { Receipt }
 import ./geometry { Curve, Point }
+import ./haul { Deduction }
 import ./roads { Route }
 import ./session
 import ./toll { Load }
 
 // A trial load travels under a sheet, so `cargo` is none.
-pub data Wagon { at: Point, faces_left: Bool, cargo: Load? }
+pub data Wagon { at: Point, faces_left: Bool, cargo: Load?, is_rolling: Bool = true }
 
 pub var wagon: Wagon? = none
+
+// A harvest's journey that's being played out, with the tolls that it has paid so far.
+pub data Showing { route: Route, paid: List<Deduction> = [] }
+
+pub var showing: Showing? = none
 
 pub live is_on_road = @wagon is not none
 
 const trial_time = 1200ms
+const harvest_leg_time = 1100ms
+const gate_time = 1800ms
 
 // The trial only counts once it arrives, since nothing is learned before that.
 pub action send_trial(route: Route, load: Load) {
@@ -22,6 +31,28 @@ pub action send_trial(route: Route, load: Load) {
   for leg in legs { await drive(leg, trial_time / legs.size, none) }
   @wagon = none
   session.send_trial(route, load)
+}
+
+// The harvest is settled before it's shown, so leaving halfway can't take the choice back.
+pub fn send_harvest(route: Route) {
+  if session.send_harvest(route) and session.outcome is some(outcome) { watch(outcome.chosen) }
+}
+
+pub action watch(receipt: Receipt) {
+  restart if running
+
+  @showing = Showing { route: receipt.route }
+  legs = session.country.legs(receipt.route)
+  for i, step in receipt.steps {
+    await drive(legs[i], harvest_leg_time, step.brought)
+    if edit @showing is some(showing) { showing.paid.push(step) }
+    @wagon = @wagon.map(wagon => Wagon { ..wagon, cargo: step.left, is_rolling: false })
+    await sleep(gate_time)
+  }
+
+  await drive(legs[receipt.steps.size], harvest_leg_time, receipt.arrived)
+  @wagon = none
+  @showing = none
 }
 
 fn drive(leg: Curve, time: Duration, cargo: Load?) {
@@ -40,7 +71,9 @@ fn drive(leg: Curve, time: Duration, cargo: Load?) {
 
 pub fn stop() {
   send_trial.stop()
+  watch.stop()
   @wagon = none
+  @showing = none
 }
 
 pub fn move_to(region: Region) {

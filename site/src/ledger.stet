@@ -48,7 +48,7 @@ view RouteButton(number: Int) {
   <button
     class="plain"
     aria-label="Take {session.country.route_name(trial.route)} again, as in trial {number}"
-    disabled={journey.is_on_road}
+    disabled={journey.is_on_road or session.stage != :deducing}
     on.click={desk.set_route(trial.route)}
   >
     <span><RouteName route={trial.route}/></span>

@@ -75,3 +75,35 @@ button.plate:disabled { opacity: 1 }
 @media (max-width: 560px) {
   .sign { display: none }
 }
+
+.best-leg { fill: none; stroke: var(--best-route); stroke-width: 13; stroke-linecap: round }
+
+.cut {
+  position: absolute;
+  top: -8.5cqw;
+  left: 2.5cqw;
+  padding: 0 0.45em;
+  border: 2px solid var(--paper);
+  border-radius: 1em;
+  background: var(--wrong);
+  color: white;
+  font-size: 1.15em;
+  font-weight: bold;
+  animation: pop 0.5s cubic-bezier(0.3, 1.6, 0.6, 1);
+}
+
+.cut.nothing { background: var(--right) }
+
+.paid { opacity: 0 }
+
+@media (prefers-reduced-motion: no-preference) {
+  .paid { animation: toss 0.6s ease-out }
+}
+
+@keyframes pop { from { scale: 0; translate: -1em 2em } }
+
+@keyframes toss {
+  from { opacity: 1; translate: -14px -36px }
+  60% { opacity: 1; translate: 10px -92px }
+  to { opacity: 0.6; translate: 42px -74px; rotate: 200deg }
+}

@@ -1,13 +1,20 @@
 // The map, with everything that stands or moves on it.
-import ./buildings { Buildings }
+import ./buildings { Buildings, Onion }
 import ./cart { Cart }
 import ./desk
 import ./geometry { Point, map_height, map_width }
+import ./haul { Deduction }
 import ./journey
 import ./landscape { Landscape }
-import ./roads { Village, can_go_on }
+import ./roads { Route, Village, can_go_on, is_route }
 import ./session
 import ./wording
+
+// The route that's marked: the one being watched, or else the harvest's, or the one being laid.
+live route: Route = journey.showing?.route else session.game.harvest_route else desk.stops
+
+// The tolls that have been paid so far on that route.
+live paid: List<Deduction> = journey.showing?.paid else session.outcome?.chosen.steps else []
 
 pub view RoadMap() {
   live country = session.country
@@ -15,15 +22,16 @@ pub view RoadMap() {
   <div class="map">
     <svg viewBox="0 0 {map_width} {map_height}" role="img" aria-label="Map of {@country.title}">
       <Landscape country={@country} is_autumn={session.stage != :deducing}/>
-      for i, leg in @country.legs(desk.stops, reaches_market: desk.has_route) key i {
-        <path class="leg" d={leg.svg()}/>
-      }
+      <RouteLines/>
       <Buildings country={@country}/>
       if journey.wagon is some(wagon) {
         facing = if wagon.faces_left { -1 } else { 1 }
         <g class="wagon" transform="translate({wagon.at.svg()}) scale({facing} 1)">
-          <Cart cargo={wagon.cargo} is_rolling/>
+          <Cart cargo={wagon.cargo} is_rolling={wagon.is_rolling}/>
         </g>
+      }
+      if journey.showing is not none {
+        for i, step in @paid key i { <TossedOnions step={step}/> }
       }
     </svg>
     <Pin at={@country.farm}><span class="plate">"Farm"</span></Pin>
@@ -31,7 +39,35 @@ pub view RoadMap() {
       <Pin at={site.at}><VillageButton village={village}/><Sign village={village}/></Pin>
     }
     <Pin at={@country.market}><span class="plate">"Market"</span></Pin>
+    for i, step in @paid key i {
+      <Pin at={@country.sites[step.village].at}>
+        <span class="cut" class.nothing={step.taken == 0}>
+          if step.taken == 0 { "free" } else { "−{step.taken}" }
+        </span>
+      </Pin>
+    }
   </div>
+}
+
+view RouteLines() {
+  if session.outcome is some(outcome) and not outcome.is_perfect() and journey.showing is none {
+    for i, leg in session.country.legs(outcome.best.route) key i {
+      <path class="best-leg" d={leg.svg()}/>
+    }
+  }
+  for i, leg in session.country.legs(@route, reaches_market: is_route(session.open_roads, @route))
+      key i {
+    <path class="leg" d={leg.svg()}/>
+  }
+}
+
+// Each onion that a village takes flies off the cart, all within a second.
+view TossedOnions(step: Deduction) {
+  <g transform="translate({session.country.sites[step.village].at.svg()})">
+    for i in 0..step.taken {
+      <g class="paid" style.animation-delay="{i * 1000 / step.taken}ms"><Onion/></g>
+    }
+  </g>
 }
 
 // Labels and buttons are HTML over the drawing, so that they stay legible when the map is small.
@@ -56,14 +92,14 @@ view Sign(village: Village) {
 
 view VillageButton(village: Village) {
   live name = session.country.name(village)
-  live position = desk.stops.find(village)
+  live position = @route.find(village)
 
   <button
     class="plate village-{village}"
     class.beckoning={not desk.has_route and can_go_on(session.open_roads, desk.stops, village)}
     aria-label="Go through {@name}"
     aria-pressed={@position is not none}
-    disabled={journey.is_on_road}
+    disabled={journey.is_on_road or session.stage == :sold}
     on.click={desk.pick(village)}
   >
     if @position is some(position) { <span class="order">"{position + 1}"</span> }

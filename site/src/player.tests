@@ -26,3 +26,16 @@ pub fn name_toll(tab: BrowserTab, village: Str, kind: Str, entries: [(Str, Str)]
   pencil(tab, village, kind, entries)
   tab.click("Name this toll")
 }
+
+pub fn name_the_vale(tab: BrowserTab) {
+  name_toll(tab, "Ashby", "A share", [("Share", "a third")])
+  name_toll(tab, "Bramley", "All above a limit", [("Limit", "50")])
+  name_toll(tab, "Clove", "So many per batch", [("Batch", "12")])
+}
+
+pub fn sell_through(tab: BrowserTab, names: [Str]) {
+  go_through(tab, names)
+  tab.click("Send the harvest")
+  wait(2s)
+  tab.click("Skip to the market")
+}

@@ -1,5 +1,3 @@
-section:focus { outline: none }
-
 .villages { flex-wrap: wrap; gap: 0 12px; margin-bottom: 10px }
 .villages :global([role="tab"]) { gap: 2px }
 

@@ -4,15 +4,20 @@ import ./cart { Cart }
 import ./desk
 import ./journey
 import ./session
-import ./toll { cart_capacity }
-import ./village_name { RouteName }
+import ./toll { Load, cart_capacity }
+import ./village_name { RouteName, VillageName }
+import ./wording
 
 type TrialLoad = Int where 1 <= it <= cart_capacity, "The cart takes from 1 to 120 whole onions."
 
 pub view Yard() {
   <div class="yard">
-    <RouteLine/>
-    <TrialForm/>
+    if session.stage != :sold { <RouteLine/> }
+    match session.stage {
+      :deducing => <TrialForm/>
+      :planning => <HarvestForm/>
+      :sold => <HarvestNews/>
+    }
   </div>
 }
 
@@ -24,7 +29,7 @@ view TrialForm() {
   }
 
   <form class="loading" on.submit={send()}>
-    <svg class="heap" viewBox="-48 -72 110 76" aria-hidden="true"><Cart cargo={@load else 0}/></svg>
+    <LoadedCart load={@load else 0}/>
     <input
       type="range"
       aria-label="Load"
@@ -65,6 +70,48 @@ view TrialForm() {
       "Every village takes a secret toll. You’ll only learn how many onions arrive."
     }
   </p>
+}
+
+view HarvestForm() {
+  <div class="loading">
+    <LoadedCart load={session.game.harvest()}/>
+    <p class="news">
+      "The whole harvest is aboard: "<strong>{wording.onions(session.game.harvest())}</strong>
+    </p>
+    <button
+      class="primary"
+      disabled={not desk.has_route}
+      on.click={journey.send_harvest(desk.stops)}
+    >
+      "Send the harvest"
+    </button>
+  </div>
+}
+
+view HarvestNews() {
+  <div class="loading">
+    <LoadedCart load={journey.wagon?.cargo else 0}/>
+    <p class="news" role="status">
+      if journey.showing is some(showing) {
+        if showing.paid.last() is some(step) {
+          <VillageName village={step.village}/>
+          " takes {step.taken} of {step.brought}, leaving "
+          <strong>"{step.left}"</strong>"."
+        } else {
+          "The harvest sets out…"
+        }
+      } else {
+        "The harvest is sold, and the donkey has earned a rest."
+      }
+    </p>
+    if journey.showing is not none {
+      <button on.click={journey.stop()}>"Skip to the market"</button>
+    }
+  </div>
+}
+
+view LoadedCart(load: Load) {
+  <svg class="heap" viewBox="-48 -72 110 76" aria-hidden="true"><Cart cargo={load}/></svg>
 }
 
 view RouteLine() {

@@ -1,0 +1,9 @@
+.brief { margin: 6px 0 10px; font-size: 1rem }
+.brief strong { color: var(--onion); font-weight: bold }
+
+ul, ol { margin: 0; padding: 0; list-style: none }
+li { margin: 0; padding: 6px 0; border-top: 1px dotted var(--rule) }
+
+.deductions li { display: flex; align-items: baseline; justify-content: space-between; gap: 12px; padding: 3px 0 }
+.sum { font-variant-numeric: tabular-nums; white-space: nowrap }
+.taken { color: var(--wrong) }

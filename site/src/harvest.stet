@@ -1,0 +1,48 @@
+// The panels for planning the harvest's route, and for watching it pay each toll.
+import ./haul { Deduction }
+import ./roads { Village }
+import ./session
+import ./village_name { VillageName }
+import ./wording
+
+fn named_toll(village: Village) -> Text {
+  session.game.notes[village].named.map(toll => wording.sentence(toll)) else "an unknown toll"
+}
+
+pub view HarvestPlan() {
+  <section class="panel padded" tabindex="-1" autofocus>
+    <header><h2>"Harvest time"</h2><p>"Every toll is named"</p></header>
+    <p class="brief">
+      "You’ve lifted "<strong>{wording.onions(session.game.harvest())}</strong>
+      ", and the autumn rains have flooded the marsh. You get one journey. "
+      "Which of the open routes brings the most to market?"
+    </p>
+    <ul class="tolls">
+      for village in 0..session.game.notes.size {
+        <li><VillageName village={village}/>" takes {named_toll(village)}."</li>
+      }
+    </ul>
+  </section>
+}
+
+pub view OnTheRoad(paid: [Deduction]) {
+  <section class="panel padded">
+    <header><h2>"On the road"</h2><p>"{wording.onions(session.game.harvest())} set out"</p></header>
+    <Deductions steps={paid}/>
+  </section>
+}
+
+pub view Deductions(steps: [Deduction]) {
+  <ol class="deductions">
+    for i, step in steps key i {
+      <li>
+        <span>
+          <VillageName village={step.village}/>" "<small>{named_toll(step.village)}</small>
+        </span>
+        <span class="sum">
+          "{step.brought} − "<span class="taken">"{step.taken}"</span>" = "<b>"{step.left}"</b>
+        </span>
+      </li>
+    }
+  </ol>
+}

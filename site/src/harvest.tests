@@ -1,0 +1,71 @@
+import test_tabs { css, open_tab, wait }
+import ./player { go_through, name_the_vale, sell_through, send, text_of }
+
+with test_tabs
+
+test "naming the last toll floods the marsh, and ends the trials" {
+  tab = open_tab("/")
+  go_through(tab, ["Bramley"])
+  send(tab, [10])
+  expect tab.count(css(".flood")) == 0
+  name_the_vale(tab)
+  expect tab.texts(css(".tolls li")) == [
+    "Ashby takes a third of the load, rounded down.",
+    "Bramley takes everything above 50.",
+    "Clove takes 1 onion for every full dozen.",
+  ]
+  expect text_of(tab, ".brief strong") == "72 onions" and tab.count(css(".flood")) == 2
+  expect not tab.is_visible("Send a trial load")
+  expect tab.is_disabled("Take Bramley again, as in trial 1")
+
+  go_through(tab, ["Bramley"])
+  expect text_of(tab, ".route") == "Farm → Bramley → pick the next village"
+  expect tab.is_disabled("Send the harvest")
+}
+
+test "the harvest shows each deduction in turn, and is then compared with the best route" {
+  tab = open_tab("/")
+  name_the_vale(tab)
+  go_through(tab, ["Bramley", "Ashby", "Clove"])
+  tab.click("Send the harvest")
+  expect tab.count(css(".sum")) == 0 and tab.count(css(".wagon .bulb")) == 9
+  wait(2s)
+  expect text_of(tab, ".news") == "Bramley takes 22 of 72, leaving 50."
+  expect tab.count(css(".paid")) == 22 and tab.count(css(".wagon .bulb")) == 7
+  wait(3s)
+  expect text_of(tab, ".sum") == "72 − 22 = 50 | 50 − 16 = 34"
+  expect tab.count(css(".verdict, .best-leg")) == 0
+
+  wait(6s)
+  expect text_of(tab, ".score") == "32 of 72 reached the market"
+  expect text_of(tab, ".standing")
+    == "3 of the 4 open routes would have beaten yours, the best by 14 onions."
+  expect text_of(tab, ".cut") == "−22 | −16 | −2"
+  expect text_of(tab, ".chosen .sum") == "72 − 22 = 50 | 50 − 16 = 34 | 34 − 2 = 32"
+  expect text_of(tab, ".best .village-name") == "Bramley | Clove"
+  expect text_of(tab, ".best .sum") == "72 − 22 = 50 | 50 − 4 = 46"
+  expect (tab.count(css(".leg")), tab.count(css(".best-leg"))) == (4, 3)
+}
+
+test "the best route is praised" {
+  tab = open_tab("/")
+  name_the_vale(tab)
+  sell_through(tab, ["Bramley", "Clove"])
+  expect tab.is_visible("You know your onions!") and tab.count(css(".best, .best-leg")) == 0
+  expect text_of(tab, ".standing") == "None of the 4 open routes does better."
+}
+
+test "watching the best route, and leaving halfway, doesn't change the result" {
+  tab = open_tab("/")
+  name_the_vale(tab)
+  sell_through(tab, ["Ashby", "Bramley", "Clove"])
+  tab.click("Watch the best route")
+  wait(2s)
+  expect text_of(tab, ".cut") == "−22"
+  tab.click("Leek Fen")
+  wait(3s)
+  expect tab.count(css(".wagon, .cut")) == 0
+  tab.click("Shallot Vale")
+  expect text_of(tab, ".cut") == "−24 | free | −4"
+  expect text_of(tab, ".score") == "44 of 72 reached the market"
+}

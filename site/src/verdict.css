@@ -1,0 +1,13 @@
+.verdict { display: grid; gap: 8px }
+.verdict > :is(h2, p) { margin: 0; text-align: center; text-wrap: balance }
+
+.score { font: 1.15rem var(--font-heading) }
+.score b { color: var(--onion); font-size: 3rem; font-weight: bold; line-height: 1 }
+
+header { display: flex; align-items: center; justify-content: space-between }
+h3 { margin: 0; font: bold 1.05rem var(--font-heading) }
+
+/* These swatches match the two routes' lines on the map. */
+h3::before { content: ""; display: inline-block; width: 26px; margin-right: 8px; vertical-align: middle }
+.chosen h3::before { border-top: 4px dashed var(--onion) }
+.best h3::before { border-top: 8px solid var(--best-route) }
