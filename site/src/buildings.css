@@ -10,7 +10,7 @@ path { stroke: #4a3626; stroke-width: 1.5; stroke-linejoin: round; stroke-lineca
 .barn-door { fill: none; stroke: #fff3dc }
 .soil { fill: #a07c55; stroke: #866442 }
 .awning { fill: var(--onion) }
-.bulb { fill: #eeb04f; stroke: #7d4a1b; stroke-width: 1.2 }
+.bulb { fill: var(--skin, #eeb04f); stroke: #7d4a1b; stroke-width: 1.2 }
 .shoots { stroke: #3f6d2a; stroke-width: 2 }
 
 @media (prefers-reduced-motion: no-preference) {

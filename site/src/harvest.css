@@ -7,3 +7,8 @@ li { margin: 0; padding: 6px 0; border-top: 1px dotted var(--rule) }
 .deductions li { display: flex; align-items: baseline; justify-content: space-between; gap: 12px; padding: 3px 0 }
 .sum { font-variant-numeric: tabular-nums; white-space: nowrap }
 .taken { color: var(--wrong) }
+
+.crate { display: block; width: min(100%, 340px); margin: 8px auto 12px; border-radius: 10px; background: var(--parchment) }
+.gone { --skin: var(--village); scale: 0.68; opacity: 0.8; animation: shrink 1s }
+
+@keyframes shrink { from { scale: 1.2; opacity: 1 } }

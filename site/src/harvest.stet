@@ -1,4 +1,5 @@
 // The panels for planning the harvest's route, and for watching it pay each toll.
+import ./buildings { Onion }
 import ./haul { Deduction }
 import ./roads { Village }
 import ./session
@@ -22,12 +23,14 @@ pub view HarvestPlan() {
         <li><VillageName village={village}/>" takes {named_toll(village)}."</li>
       }
     </ul>
+    <Crate steps={[]}/>
   </section>
 }
 
 pub view OnTheRoad(paid: [Deduction]) {
   <section class="panel padded">
     <header><h2>"On the road"</h2><p>"{wording.onions(session.game.harvest())} set out"</p></header>
+    <Crate steps={paid}/>
     <Deductions steps={paid}/>
   </section>
 }
@@ -45,4 +48,27 @@ pub view Deductions(steps: [Deduction]) {
       </li>
     }
   </ol>
+}
+
+// Every onion of the harvest, a dozen to a row. The villages take theirs from the end.
+view Crate(steps: [Deduction]) {
+  live count = session.game.harvest()
+
+  <svg
+    class="crate"
+    viewBox="0 0 252 {@count.ceil_div(12) * 20 + 12}"
+    role="img"
+    aria-label="The harvest"
+  >
+    for i in 0..@count {
+      taker = steps.first_where(step => step.left <= i)
+      <g transform="translate({16 + i % 12 * 20} {19 + i / 12 * 20})">
+        if taker is some(step) {
+          <g class="gone village-{step.village}"><Onion/></g>
+        } else {
+          <Onion/>
+        }
+      </g>
+    }
+  </svg>
 }

@@ -34,6 +34,8 @@ test "the harvest shows each deduction in turn, and is then compared with the be
   expect tab.count(css(".paid")) == 22 and tab.count(css(".wagon .bulb")) == 7
   wait(3s)
   expect text_of(tab, ".sum") == "72 − 22 = 50 | 50 − 16 = 34"
+  expect tab.count(css(".crate .bulb")) == 72 and tab.count(css(".gone")) == 38
+  expect tab.count(css(".gone.village-1")) == 22 and tab.count(css(".gone.village-0")) == 16
   expect tab.count(css(".verdict, .best-leg")) == 0
 
   wait(6s)

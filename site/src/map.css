@@ -107,3 +107,6 @@ button.plate:disabled { opacity: 1 }
   60% { opacity: 1; translate: 10px -92px }
   to { opacity: 0.6; translate: 42px -74px; rotate: 200deg }
 }
+
+/* A pale edge keeps the cart distinct while it stands in front of a village. */
+.wagon { filter: drop-shadow(0 0 2px white) drop-shadow(0 0 3px white) drop-shadow(0 0 5px white) }
