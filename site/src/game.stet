@@ -49,6 +49,15 @@ fn begin(region: Region, take year: Year) -> Game {
   Game { region, notes: List.filled(year.tolls.size, Note {}), year }
 }
 
+// Whether this game could have been played on the region's map as it is now.
+pub fn Game.fits(self, region: Region) -> Bool {
+  roads = region.country().roads()
+  if @harvest_route is some(route) and not is_route(high_roads(roads), route) { return false }
+  @region == region
+    and @notes.size == region.country().sites.size
+    and @trials.all(trial => is_route(roads, trial.route))
+}
+
 pub fn Game.year_number(self) -> Int { @year.number }
 
 pub fn Game.harvest(self) -> Load { @year.harvest }

@@ -1,22 +1,34 @@
-// The map that's open, and the game on it.
+// The map that's open, and the game on it. Every move is made on the newest saved game.
+import storage
 import ./atlas { Region }
 import ./game { Game }
+import ./progress { Progress }
 import ./roads { Route, Village }
 import ./toll { Load, Toll }
 
-pub var region = Region.vale
-var games = Region.all.map(each_region => Game(each_region))
+live saved = storage.slot("onion-road", Progress {})
 
-pub live game = @games[Int(@region)]
+// Two windows can have different maps open, so this only starts from what's saved.
+pub var region: Region = @saved.value.last_region
+
+pub live game = @saved.value.game(@region)
 pub live country = @region.country()
 pub live stage = @game.stage()
 pub live outcome = @game.outcome()
 pub live open_roads = @game.open_roads()
 
-pub fn open(chosen: Region) { @region = chosen }
+pub fn open(chosen: Region) {
+  @region = chosen
+  @saved.change(it => it.last_region = chosen)
+}
 
-pub fn send_trial(route: Route, load: Load) { _ = @games[Int(@region)].send_trial(route, load) }
+fn play<R: Owned>(move: pure fn(edit Game) -> R) -> R {
+  here = @region
+  @saved.change(it => it.play(here, move))
+}
 
-pub fn propose(village: Village, toll: Toll) -> Bool { @games[Int(@region)].propose(village, toll) }
+pub fn send_trial(route: Route, load: Load) { _ = play(it => it.send_trial(route, load)) }
 
-pub fn send_harvest(route: Route) -> Bool { @games[Int(@region)].send_harvest(route) }
+pub fn propose(village: Village, toll: Toll) -> Bool { play(it => it.propose(village, toll)) }
+
+pub fn send_harvest(route: Route) -> Bool { play(it => it.send_harvest(route)) }
