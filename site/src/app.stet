@@ -1,3 +1,4 @@
+import widgets/dialog
 import widgets/tabs
 import widgets/toasts
 import widgets/tooltips
@@ -28,6 +29,7 @@ view Page() {
       </tabs.Tabs>
     </header>
     <tabs.Panel id="maps"><Board/></tabs.Panel>
+    <dialog.ConfirmDialog/>
     <toasts.ToastList/>
     <tooltips.Tooltips/>
   </main>

@@ -58,3 +58,7 @@ pub fn set_route(route: Route) {
   unnamed = route.filter(stop => not session.game.is_named(stop))
   if not unnamed.has(@village) and unnamed.first() is some(first) { turn_to(first) }
 }
+
+pub fn suggest_route() {
+  if session.game.lead() is some(lead) { set_route(lead.route) }
+}

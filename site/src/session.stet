@@ -32,3 +32,5 @@ pub fn send_trial(route: Route, load: Load) { _ = play(it => it.send_trial(route
 pub fn propose(village: Village, toll: Toll) -> Bool { play(it => it.propose(village, toll)) }
 
 pub fn send_harvest(route: Route) -> Bool { play(it => it.send_harvest(route)) }
+
+pub fn ask_at_inn(village: Village) { play(it => it.ask_at_inn(village)) }

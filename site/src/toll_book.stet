@@ -3,6 +3,8 @@ import icons { Icon }
 import widgets/tabs
 import widgets/toasts
 import ./desk
+import ./inn { InnButton, Overheard }
+import ./journey
 import ./roads { Village }
 import ./session
 import ./toll { Toll }
@@ -52,6 +54,9 @@ view Named(village: Village, toll: Toll) {
     if session.game.official_toll(village) is some(official) and official != toll {
       <p class="muted">"They call it “{wording.sentence(official)}”, which comes to the same."</p>
     }
+    <button disabled={journey.is_on_road} on.click={desk.suggest_route()}>
+      "On to the next toll"
+    </button>
   </div>
 }
 
@@ -96,7 +101,9 @@ view Proposal(village: Village) {
       <button class="primary" disabled={@draft.kind is none or @is_refused}>
         "Name this toll"
       </button>
+      <InnButton village={village}/>
     </div>
+    <Overheard gossip={@note.gossip}/>
     if not @note.refused.is_empty() {
       <p class="refused muted">
         "Refused: {@note.refused.map(toll => wording.sign(toll)).join(" · ")}"

@@ -120,13 +120,18 @@ view RouteLine() {
       if desk.out_of_reach is some(village) {
         "No road leads to {session.country.name(village)} from your route so far."
       } else if desk.stops.is_empty() {
-        "Pick villages on the map to lay a route from your farm to the market."
+        "Pick villages on the map to lay a route to the market."
       } else {
         "Farm → "
         <RouteName route={desk.stops}/>
         if desk.has_route { " → Market" } else { " → pick the next village" }
       }
     </p>
+    if session.stage == :deducing {
+      <button class="ghost small" disabled={journey.is_on_road} on.click={desk.suggest_route()}>
+        <Icon name={icons.signpost}/>"Suggest a route"
+      </button>
+    }
     <button
       class="ghost small"
       disabled={desk.stops.is_empty() or journey.is_on_road}

@@ -1,0 +1,27 @@
+import test_tabs { open_tab }
+import ./player { name_toll, text_of }
+
+with test_tabs
+
+test "the innkeeper gives the kind and then the toll, but only once the player is sure" {
+  tab = open_tab("/")
+  tab.click("Ask at the inn")
+  tab.press("escape")
+  expect text_of(tab, ".gossip") == ""
+  for label in ["Ask at the inn", "Tell me"] { tab.click(label) }
+  expect text_of(tab, ".gossip") == "The innkeeper winks. “A share, that’s their game.”"
+  for label in ["Ask at the inn", "Tell me"] { tab.click(label) }
+  expect text_of(tab, ".gossip").ends_with("“They take a third of the load, rounded down.”")
+  expect not tab.is_visible("Ask at the inn")
+}
+
+test "a suggested route has one unknown toll, and the book turns to it" {
+  tab = open_tab("/")
+  tab.click("Chive Downs")
+  tab.click("Suggest a route")
+  expect text_of(tab, ".route") == "Farm → Barrow → Market"
+  name_toll(tab, "Barrow", "A share", [("Share", "a fifth"), ("Rounding", "nearest")])
+  tab.click("On to the next toll")
+  expect text_of(tab, ".route") == "Farm → Barrow → Ewell → Market"
+  expect text_of(tab, ".sentence").starts_with("What might Ewell take?")
+}
