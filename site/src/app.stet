@@ -8,6 +8,7 @@ import ./harvest { HarvestPlan, OnTheRoad }
 import ./journey
 import ./ledger { Ledger }
 import ./map { RoadMap }
+import ./prizes { Pips }
 import ./session
 import ./toll_book { TollBook }
 import ./verdict { Verdict }
@@ -25,7 +26,13 @@ view Page() {
         selected={session.region}
         on.select={journey.move_to(value)}
       >
-        view label(region) { {region.country().title} }
+        view label(region) {
+          {region.country().title}
+          // The pips would give away the result of a harvest that's still on the road.
+          if region != session.region or journey.showing is none {
+            <Pips count={session.record(region)}/>
+          }
+        }
       </tabs.Tabs>
     </header>
     <tabs.Panel id="maps"><Board/></tabs.Panel>

@@ -67,7 +67,7 @@ test "watching the best route, and leaving halfway, doesn't change the result" {
   tab.click("Leek Fen")
   wait(3s)
   expect tab.count(css(".wagon, .cut")) == 0
-  tab.click("Shallot Vale")
+  tab.click("Shallot Vale (2 of 3 rosettes)")
   expect text_of(tab, ".cut") == "−24 | free | −4"
   expect text_of(tab, ".score") == "44 of 72 reached the market"
 }

@@ -81,3 +81,10 @@ pub fn move_to(region: Region) {
   stop()
   session.open(region)
 }
+
+// Another window may start the next year while this one is watching the last harvest.
+task stop_at_new_year {
+  restart on session.game.year_number()
+
+  stop()
+}

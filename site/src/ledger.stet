@@ -22,7 +22,7 @@ pub view Ledger() {
   <section class="panel padded ledger">
     <header>
       <h2>"Ledger"</h2>
-      <p>{@entries.size.with_noun("trial load", "trial loads")}</p>
+      <p>"{@entries.size.with_noun("trial load", "trial loads")} · par {session.country.par}"</p>
     </header>
     <data_table.Table
       table={@table}

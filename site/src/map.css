@@ -110,3 +110,14 @@ button.plate:disabled { opacity: 1 }
 
 /* A pale edge keeps the cart distinct while it stands in front of a village. */
 .wagon { filter: drop-shadow(0 0 2px white) drop-shadow(0 0 3px white) drop-shadow(0 0 5px white) }
+
+.season {
+  position: absolute;
+  top: 0;
+  left: 0;
+  margin: 0;
+  padding: 0.2em 0.9em;
+  border-radius: 0 0 10px;
+  background: var(--paper);
+  font: italic clamp(10px, 1.9cqw, 16px) var(--font-heading);
+}

@@ -18,10 +18,11 @@ live paid: List<Deduction> = journey.showing?.paid else session.outcome?.chosen.
 
 pub view RoadMap() {
   live country = session.country
+  live is_autumn = session.stage != :deducing
 
   <div class="map">
     <svg viewBox="0 0 {map_width} {map_height}" role="img" aria-label="Map of {@country.title}">
-      <Landscape country={@country} is_autumn={session.stage != :deducing}/>
+      <Landscape country={@country} is_autumn={@is_autumn}/>
       <RouteLines/>
       <Buildings country={@country}/>
       if journey.wagon is some(wagon) {
@@ -34,6 +35,9 @@ pub view RoadMap() {
         for i, step in @paid key i { <TossedOnions step={step}/> }
       }
     </svg>
+    <p class="season">
+      "{if @is_autumn { "Autumn" } else { "Summer" }}, year {session.game.year_number()}"
+    </p>
     <Pin at={@country.farm}><span class="plate">"Farm"</span></Pin>
     for village, site in @country.sites key village {
       <Pin at={site.at}><VillageButton village={village}/><Sign village={village}/></Pin>

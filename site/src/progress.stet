@@ -2,8 +2,14 @@
 import json { Json }
 import ./atlas { Region }
 import ./game { Game }
+import ./rosette
 
-pub data Progress { last_region: Region = :vale, games: Map<Region, Game> = Map() }
+pub data Progress {
+  last_region: Region = :vale,
+  games: Map<Region, Game> = Map(),
+  past_records: Map<Region, Int> = Map(),
+}
+
 Progress is Json
 
 // A saved game that no longer fits its map gives way to a new one.
@@ -16,4 +22,17 @@ pub fn Progress.play<R: Owned>(edit self, region: Region, move: fn(edit Game) ->
   answer = move(edit played)
   @games[region] = played
   answer
+}
+
+// The most rosettes that any one year on this map has won.
+pub fn Progress.record(self, region: Region) -> Int {
+  max(@past_records.get(region) else 0, rosette.won(@game(region)).size)
+}
+
+// A year has to be finished first, so a second press can't throw the new one away.
+pub fn Progress.start_next_year(edit self, region: Region) {
+  finished = @game(region)
+  if finished.stage() != :sold { return }
+  @past_records[region] = @record(region)
+  @games[region] = finished.next_year()
 }

@@ -34,3 +34,10 @@ pub fn propose(village: Village, toll: Toll) -> Bool { play(it => it.propose(vil
 pub fn send_harvest(route: Route) -> Bool { play(it => it.send_harvest(route)) }
 
 pub fn ask_at_inn(village: Village) { play(it => it.ask_at_inn(village)) }
+
+pub fn start_next_year() {
+  here = @region
+  @saved.change(it => it.start_next_year(here))
+}
+
+pub fn record(of: Region) -> Int { @saved.value.record(of) }

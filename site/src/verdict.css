@@ -11,3 +11,5 @@ h3 { margin: 0; font: bold 1.05rem var(--font-heading) }
 h3::before { content: ""; display: inline-block; width: 26px; margin-right: 8px; vertical-align: middle }
 .chosen h3::before { border-top: 4px dashed var(--onion) }
 .best h3::before { border-top: 8px solid var(--best-route) }
+
+.row { justify-content: center; margin-top: 6px }

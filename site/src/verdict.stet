@@ -3,6 +3,7 @@ import icons { Icon }
 import ./game { Outcome, Receipt }
 import ./harvest { Deductions }
 import ./journey
+import ./prizes { Rosettes }
 import ./session
 import ./wording
 
@@ -25,10 +26,19 @@ pub view Verdict(outcome: Outcome) {
         "the best by {wording.onions(@shortfall)}."
       }
     </p>
+    <Rosettes/>
     <Account title="Your route" receipt={outcome.chosen} class="chosen"/>
     if @shortfall > 0 {
       <Account title="The best route" receipt={outcome.best} class="best"/>
     }
+    <div class="row">
+      if session.region.next() is some(next) {
+        <button class="primary" on.click={journey.move_to(next)}>
+          "On to {next.country().title}"
+        </button>
+      }
+      <button on.click={session.start_next_year()}>"Play again with new tolls"</button>
+    </div>
   </section>
 }
 

@@ -1,0 +1,53 @@
+import test_tabs { css, open_tab, wait }
+import ./player { go_through, name_the_vale, name_toll, sell_through, send, text_of }
+
+with test_tabs
+
+test "thrift is won at par, and lost one trial later" {
+  (trials, won) = each((12, "Thrift | Sharp eye | Best route"), (13, "Sharp eye | Best route"))
+  tab = open_tab("/")
+  tab.set_frame_rate(10)
+  go_through(tab, ["Ashby"])
+  send(tab, List.filled(trials, 30))
+  expect text_of(tab, ".ledger header p") == "{trials} trial loads · par 12"
+  name_the_vale(tab)
+  sell_through(tab, ["Bramley", "Clove"])
+  expect text_of(tab, ".rosettes .won b") == won
+  expect text_of(tab, ".rosettes small") == "{trials} trials, par 12 | 0 wrong guesses | unbeaten"
+}
+
+test "a wrong guess and a poor route each cost a rosette" {
+  tab = open_tab("/")
+  name_toll(tab, "Clove", "A flat fee", [])
+  name_the_vale(tab)
+  sell_through(tab, ["Ashby", "Clove"])
+  expect text_of(tab, ".rosettes .won b") == "Thrift"
+  expect text_of(tab, ".rosettes small") == "0 trials, par 12 | 1 wrong guess | beaten"
+  tab.click("On to Leek Fen")
+  expect tab.is_visible("0 of 4 named")
+}
+
+test "the next year starts afresh, and the map keeps its rosettes" {
+  tab = open_tab("/")
+  for label in ["Ask at the inn", "Tell me"] { tab.click(label) }
+  name_the_vale(tab)
+  expect tab.count(css(".pips")) == 0
+  sell_through(tab, ["Bramley", "Clove"])
+  expect text_of(tab, ".rosettes .won b") == "Thrift | Best route"
+
+  tab.click("Play again with new tolls")
+  expect text_of(tab, ".season") == "Summer, year 2"
+  expect text_of(tab, ".sign") == "toll? | toll? | toll?"
+  expect tab.count(css(".flood, .leg")) == 0 and tab.count(css(".pips .won")) == 2
+}
+
+test "a replay stops when another window starts the next year" {
+  tab = open_tab("/")
+  name_the_vale(tab)
+  sell_through(tab, ["Bramley", "Clove"])
+  other = open_tab("/")
+  tab.click("Watch your route")
+  other.click("Play again with new tolls")
+  wait(2s)
+  expect tab.count(css(".wagon")) == 0 and tab.is_visible("0 of 3 named")
+}

@@ -1,0 +1,22 @@
+// The three prizes that a year's play can win.
+import ./game { Game }
+
+pub table Rosette | title: Str {
+  thrift          | "Thrift"
+  sharp_eye       | "Sharp eye"
+  best_route      | "Best route"
+}
+
+pub fn mistakes(game: Game) -> Int { game.notes.sum(note => note.refused.size) }
+
+pub fn has_gossiped(game: Game) -> Bool { game.notes.any(note => note.gossip is not :nothing) }
+
+// Rosettes are only given once the harvest is sold.
+pub fn won(game: Game) -> List<Rosette> {
+  outcome = game.outcome() else return []
+  Rosette.all.filter(rosette => match rosette {
+    :thrift => game.trials.size <= game.region.country().par
+    :sharp_eye => mistakes(game) == 0 and not has_gossiped(game)
+    :best_route => outcome.is_perfect()
+  })
+}
