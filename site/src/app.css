@@ -10,6 +10,8 @@ h1 img { width: 1.4em }
 
 @media (max-width: 980px) {
   main { padding-inline: 10px }
+  header { column-gap: 0 }
   h1 { font-size: 1.35rem }
+  .maps { order: 1; width: 100% }
   .board { grid-template-columns: minmax(0, 1fr) }
 }

@@ -5,6 +5,7 @@ import widgets/tooltips
 import ./atlas { Region }
 import ./chart { LossChart }
 import ./harvest { HarvestPlan, OnTheRoad }
+import ./help { HelpButton }
 import ./journey
 import ./ledger { Ledger }
 import ./map { RoadMap }
@@ -34,6 +35,7 @@ view Page() {
           }
         }
       </tabs.Tabs>
+      <HelpButton/>
     </header>
     <tabs.Panel id="maps"><Board/></tabs.Panel>
     <dialog.ConfirmDialog/>

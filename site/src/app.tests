@@ -1,5 +1,5 @@
 import test_tabs { css, open_tab }
-import ./player { go_through, text_of }
+import ./player { go_through, name_the_vale, text_of }
 
 with test_tabs
 
@@ -53,4 +53,19 @@ test "each map keeps its own route" {
   expect tab.count(css(".leg")) == 0
   tab.click("Shallot Vale")
   expect text_of(tab, ".route") == "Farm → Ashby → Market"
+}
+
+test "the rules open and close" {
+  tab = open_tab("/")
+  tab.click("Rules")
+  expect tab.is_visible("Worth knowing")
+  tab.click("Back to the road")
+  expect not tab.is_visible("Worth knowing")
+}
+
+test "random clicking breaks nothing, in summer or at harvest" {
+  set_time_limit(120s)
+  tab = open_tab("/")
+  if each(false, true) { name_the_vale(tab) }
+  tab.run_random_steps(120)
 }

@@ -1,8 +1,18 @@
+import ./toll { Toll }
 import ./year { draw_year, is_good_puzzle }
+
+// The page's rules promise this.
+fn has_round_limit(toll: Toll) -> Bool {
+  match toll {
+    :above(limit) | :heavy(_, limit) => limit % 5 == 0
+    else => true
+  }
+}
 
 test "every first year is a good puzzle" {
   country = each(Region.all).country()
   expect country.first_year.tolls.size == country.sites.size
+  expect country.first_year.tolls.all(has_round_limit)
   expect is_good_puzzle(country.roads(), country.first_year)
 }
 
@@ -14,6 +24,7 @@ test "every map has later years, which differ from one to the next" {
     year = draw_year(country.roads(), country.sites.size, number)
     expect year.number == number and year.tolls.size == country.sites.size
     expect year.tolls != last.tolls
+    expect year.tolls.all(has_round_limit)
     last = year
   }
 }

@@ -1,0 +1,53 @@
+// The rules, in a dialog.
+import icons { Icon }
+import widgets/dialog
+import ./toll { cart_capacity }
+
+pub view HelpButton() {
+  var is_open = false
+
+  <button class="ghost" on.click={@is_open = true}><Icon name={icons.book_open}/>"Rules"</button>
+  if @is_open {
+    <dialog.Dialog aria-label="How to play" on.close={@is_open = false}>
+      <Rules/>
+      <button class="primary" on.click={@is_open = false}>"Back to the road"</button>
+    </dialog.Dialog>
+  }
+}
+
+view Rules() {
+  <h2 tabindex="-1" autofocus>"How to play"</h2>
+  <ol>
+    <li>
+      <b>"Send trial loads. "</b>
+      "Pick a route and up to {cart_capacity} onions. Each village takes its cut of what the last "
+      "one left, and you learn only what arrives. A cart never visits a village twice."
+    </li>
+    <li>
+      <b>"Name each toll. "</b>
+      "Pencil in an idea, and the chart and the ledger check it against your trials. A village "
+      "accepts any wording that’s right for every load from 0 to {cart_capacity}."
+    </li>
+    <li>
+      <b>"Send the harvest. "</b>
+      "Once every toll is named, the dotted marsh roads flood. Choose the best route that’s left, "
+      "and watch each village take its share."
+    </li>
+  </ol>
+  <h3>"Worth knowing"</h3>
+  <ul>
+    <li>"Onions stay whole, and a cart that can’t pay gives up all that it has."</li>
+    <li>
+      "A toll per full dozen charges 13 onions once. Per started dozen, it charges them twice."
+    </li>
+    <li>"Round loads hide rounding, so try 59 as well as 60."</li>
+    <li>"Limits are always multiples of five."</li>
+    <li>"There’s always a route with just one unknown toll on it."</li>
+  </ul>
+  <h3>"Rosettes"</h3>
+  <p>
+    <b>"Thrift"</b>" is for sending no more trials than par, "
+    <b>"Sharp eye"</b>" for no wrong guesses and no visits to the inn, and "
+    <b>"Best route"</b>" for a harvest that no route could beat."
+  </p>
+}
