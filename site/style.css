@@ -16,7 +16,7 @@
   --wrong: #b3341c;
 }
 
-:root, .light { --background: var(--parchment); --foreground: var(--ink); --border: var(--rule); --secondary: #f3e9d2; --muted: #f7efdc; --accent: #ecdfc0 }
+:root, .light { --background: var(--parchment); --foreground: var(--ink); --border: var(--rule); --secondary: #f3e9d2; --muted: #f7efdc; --accent: #f0e5ca }
 
 /* Each village has one color, for its roofs and wherever it's named. */
 .village-0 { --village: #b8452f }

@@ -42,7 +42,6 @@ fn vale() -> Country {
       high(c, :market, 12), low(a, :market, -105), low(b, :market, 105),
     ],
     river: [Point(520, -20), Point(420, 150), Point(520, 330), Point(450, 500), Point(540, 620)],
-    par: 12,
     first_year: Year {
       number: 1,
       tolls: [:share(3, :down), :above(50), :per_batch(1, 12, :full)],
@@ -66,7 +65,6 @@ fn fen() -> Country {
       low(a, :market, -90), low(:farm, d, 95),
     ],
     river: [Point(440, -20), Point(540, 150), Point(430, 320), Point(550, 480), Point(490, 620)],
-    par: 18,
     first_year: Year {
       number: 1,
       tolls: [:flat(9), :per_batch(2, 20, :started), :share(10, :up), :leftovers(15)],
@@ -90,7 +88,6 @@ fn downs() -> Country {
       high(e, :market, -10), low(b, :market, 110),
     ],
     river: [Point(430, -20), Point(580, 170), Point(540, 340), Point(380, 470), Point(420, 620)],
-    par: 24,
     first_year: Year {
       number: 1,
       tolls: [:per_batch(3, 20, :full), :share(5, :nearest), :flat(6), :heavy(24, 90), :above(75)],
@@ -124,7 +121,6 @@ fn moor() -> Country {
       low(:farm, e, -115),
     ],
     river: [Point(500, -20), Point(560, 130), Point(670, 280), Point(550, 430), Point(620, 620)],
-    par: 30,
     first_year: Year {
       number: 1,
       tolls: [
@@ -165,7 +161,6 @@ fn marches() -> Country {
       low(b, :market, 112),
     ],
     river: [Point(690, -20), Point(640, 160), Point(420, 290), Point(390, 450), Point(330, 620)],
-    par: 38,
     first_year: Year {
       number: 1,
       tolls: [

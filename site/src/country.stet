@@ -16,8 +16,6 @@ pub data Country {
   tracks: List<Track>,
   // The river runs from the top of the map to the bottom, bending toward each point on its way.
   river: List<Point>,
-  // The most trial loads that still win the rosette for thrift.
-  par: Int,
   first_year: Year,
 }
 

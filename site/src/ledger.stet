@@ -3,6 +3,7 @@ import extra/data_table { column }
 import ./desk
 import ./evidence { Entry }
 import ./journey
+import ./rosette { par }
 import ./session
 import ./village_name { RouteName }
 
@@ -22,7 +23,7 @@ pub view Ledger() {
   <section class="panel padded ledger">
     <header>
       <h2>"Ledger"</h2>
-      <p>"{@entries.size.with_noun("trial load", "trial loads")} · par {session.country.par}"</p>
+      <p>"{@entries.size.with_noun("trial load", "trial loads")} · par {par(session.game)}"</p>
     </header>
     <data_table.Table
       table={@table}

@@ -6,7 +6,7 @@ import ./session
 
 fn reason(game: Game, prize: Rosette, is_won: Bool) -> Text {
   match prize {
-    :thrift => "{game.trials.size.with_noun("trial", "trials")}, par {game.region.country().par}"
+    :thrift => "{game.trials.size.with_noun("trial", "trials")}, par {rosette.par(game)}"
     :sharp_eye if rosette.has_gossiped(game) => "asked at the inn"
     :sharp_eye => rosette.mistakes(game).with_noun("wrong guess", "wrong guesses")
     :best_route => if is_won { "unbeaten" } else { "beaten" }

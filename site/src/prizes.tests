@@ -4,16 +4,16 @@ import ./player { go_through, name_the_vale, name_toll, sell_through, send, text
 with test_tabs
 
 test "thrift is won at par, and lost one trial later" {
-  (trials, won) = each((12, "Thrift | Sharp eye | Best route"), (13, "Sharp eye | Best route"))
+  (trials, won) = each((21, "Thrift | Sharp eye | Best route"), (22, "Sharp eye | Best route"))
   tab = open_tab("/")
   tab.set_frame_rate(10)
   go_through(tab, ["Ashby"])
   send(tab, List.filled(trials, 30))
-  expect text_of(tab, ".ledger header p") == "{trials} trial loads · par 12"
+  expect text_of(tab, ".ledger header p") == "{trials} trial loads · par 21"
   name_the_vale(tab)
   sell_through(tab, ["Bramley", "Clove"])
   expect text_of(tab, ".rosettes .won b") == won
-  expect text_of(tab, ".rosettes small") == "{trials} trials, par 12 | 0 wrong guesses | unbeaten"
+  expect text_of(tab, ".rosettes small") == "{trials} trials, par 21 | 0 wrong guesses | unbeaten"
 }
 
 test "a wrong guess and a poor route each cost a rosette" {
@@ -22,7 +22,7 @@ test "a wrong guess and a poor route each cost a rosette" {
   name_the_vale(tab)
   sell_through(tab, ["Ashby", "Clove"])
   expect text_of(tab, ".rosettes .won b") == "Thrift"
-  expect text_of(tab, ".rosettes small") == "0 trials, par 12 | 1 wrong guess | beaten"
+  expect text_of(tab, ".rosettes small") == "0 trials, par 21 | 1 wrong guess | beaten"
   tab.click("On to Leek Fen")
   expect tab.is_visible("0 of 4 named")
 }

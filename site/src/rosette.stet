@@ -7,6 +7,9 @@ pub table Rosette | title: Str {
   best_route      | "Best route"
 }
 
+// The most trial loads that still win Thrift. It leaves room to be sure, as detective.tests shows.
+pub fn par(game: Game) -> Int { 7 * game.notes.size }
+
 pub fn mistakes(game: Game) -> Int { game.notes.sum(note => note.refused.size) }
 
 pub fn has_gossiped(game: Game) -> Bool { game.notes.any(note => note.gossip is not :nothing) }
@@ -15,7 +18,7 @@ pub fn has_gossiped(game: Game) -> Bool { game.notes.any(note => note.gossip is 
 pub fn won(game: Game) -> List<Rosette> {
   outcome = game.outcome() else return []
   Rosette.all.filter(rosette => match rosette {
-    :thrift => game.trials.size <= game.region.country().par
+    :thrift => game.trials.size <= par(game)
     :sharp_eye => mistakes(game) == 0 and not has_gossiped(game)
     :best_route => outcome.is_perfect()
   })

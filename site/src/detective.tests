@@ -1,0 +1,60 @@
+// A player who sees only what a person would, and never guesses, checks that the game is fair.
+import ./atlas { Region }
+import ./clues { Lead }
+import ./evidence { expected_arrival }
+import ./game { Game }
+import ./rosette { par }
+import ./suspects { all_tolls }
+import ./toll { Load, Toll, cart_capacity }
+
+// What would arrive if each suspect were the village's toll.
+fn forecasts(game: Game, lead: Lead, suspects: [Toll], load: Load) -> List<Load> {
+  var beliefs = game.notes.map(note => note.named), arrivals = List<Load>()
+  for suspect in suspects {
+    beliefs[lead.village] = suspect
+    arrivals.push(expected_arrival(beliefs, lead.route, load) else panic("a lead has one unknown"))
+  }
+
+  arrivals
+}
+
+// The load whose worst answer would leave the fewest suspects.
+fn most_telling_load(game: Game, lead: Lead, suspects: [Toll]) -> Load {
+  var best: Load? = none, fewest = suspects.size
+  for load in 1..=cart_capacity {
+    var counts = List.filled(cart_capacity + 1, 0)
+    for arrived in forecasts(game, lead, suspects, load) { counts[arrived] += 1 }
+    if counts.max() is some(most) and most < fewest {
+      best = load
+      fewest = most
+    }
+  }
+
+  best else panic("no load tells the suspects apart")
+}
+
+fn deduce(edit game: Game, lead: Lead) -> Toll {
+  var suspects = all_tolls()
+  while not suspects.all(suspect => suspect.matches(suspects[0])) {
+    load = most_telling_load(game, lead, suspects)
+    trial = game.send_trial(lead.route, load) else panic("a lead's route is open")
+    suspects.retain(suspect => forecasts(game, lead, [suspect], load) == [trial.arrived])
+  }
+
+  suspects[0]
+}
+
+test "reasoning alone names every toll within par" {
+  set_time_limit(120s)
+  var game = Game(each(Region.all))
+  for _ in 0..8 {
+    while game.lead() is some(lead) {
+      toll = deduce(edit game, lead)
+      expect game.propose(lead.village, toll)
+    }
+
+    expect game.stage() == :planning
+    expect game.trials.size <= par(game)
+    game = game.next_year()
+  }
+}
