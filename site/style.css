@@ -16,7 +16,17 @@
   --wrong: #b3341c;
 }
 
-:root, .light { --background: var(--parchment); --foreground: var(--ink); --border: var(--rule); --secondary: #f3e9d2; --muted: #f7efdc; --accent: #f0e5ca }
+/* Stet's look and its widgets take their colors from these. */
+:root, .light {
+  --background: var(--parchment);
+  --foreground: var(--ink);
+  --card: var(--paper);
+  --popover: var(--paper);
+  --border: var(--rule);
+  --secondary: #f3e9d2;
+  --muted: #f7efdc;
+  --accent: #f0e5ca;
+}
 
 /* Each village has one color, for its roofs and wherever it's named. */
 .village-0 { --village: #b8452f }

@@ -1,4 +1,5 @@
-main { max-width: 1400px; margin: 0 auto; padding: 12px 20px 40px }
+/* In a low window the page narrows, so that the map and the cart's controls still show together. */
+main { max-width: clamp(1140px, 160dvh + 130px, 1440px); margin: 0 auto; padding: 12px 20px 40px }
 
 header { display: flex; flex-wrap: wrap; align-items: center; gap: 4px 20px; margin-bottom: 12px }
 
@@ -14,4 +15,9 @@ h1 img { width: 1.4em }
   h1 { font-size: 1.35rem }
   .maps { order: 1; width: 100% }
   .board { grid-template-columns: minmax(0, 1fr) }
+}
+
+@media (max-width: 640px) {
+  .maps { gap: 0 }
+  .maps :global([role="tab"]) { flex: 1 1 0; flex-direction: column; justify-content: start; gap: 2px; height: auto; font-size: 0.8rem; line-height: 1.15; white-space: normal }
 }

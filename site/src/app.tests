@@ -1,5 +1,5 @@
 import test_tabs { css, open_tab }
-import ./player { go_through, name_the_vale, text_of }
+import ./player { go_through, name_the_vale, send, text_of }
 
 with test_tabs
 
@@ -68,4 +68,14 @@ test "random clicking breaks nothing, in summer or at harvest" {
   tab = open_tab("/")
   if each(false, true) { name_the_vale(tab) }
   tab.run_random_steps(120)
+}
+
+test "the page fits a phone, with all five maps in sight" {
+  tab = open_tab("/")
+  tab.resize(360, 740)
+  tab.click("Garlic Marches")
+  go_through(tab, ["Arden", "Corve", "Bailey", "Eyton", "Garth", "Dore", "Frith"])
+  send(tab, [120])
+  expect not tab.overflows_horizontally(css("html"))
+  expect not tab.overflows_horizontally(css(".maps"))
 }

@@ -139,7 +139,7 @@ fn marches() -> Country {
     market: Point(885, 400),
     sites: [
       site("Arden", 240, 115), site("Bailey", 200, 480), site("Corve", 330, 295),
-      site("Dyke", 510, 110), site("Eyton", 525, 380), site("Frith", 800, 120),
+      site("Dore", 510, 110), site("Eyton", 525, 380), site("Frith", 800, 120),
       site("Garth", 705, 295),
     ],
     tracks: [

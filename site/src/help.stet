@@ -37,9 +37,7 @@ view Rules() {
   <h3>"Worth knowing"</h3>
   <ul>
     <li>"Onions stay whole, and a cart that can’t pay gives up all that it has."</li>
-    <li>
-      "A toll per full dozen charges 13 onions once. Per started dozen, it charges them twice."
-    </li>
+    <li>"A load of 13 is one full dozen, but two started dozens."</li>
     <li>"Round loads hide rounding, so try 59 as well as 60."</li>
     <li>"Limits are always multiples of five."</li>
     <li>"There’s always a route with just one unknown toll on it."</li>

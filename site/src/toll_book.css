@@ -1,5 +1,6 @@
-.villages { flex-wrap: wrap; gap: 0 12px; margin-bottom: 10px }
-.villages :global([role="tab"]) { gap: 2px }
+.villages { flex-wrap: wrap; gap: 0 10px; margin-bottom: 10px }
+.villages :global([role="tab"]) { gap: 0 }
+.villages :global(svg) { width: 11px; color: var(--right); stroke-width: 4 }
 
 form { display: grid; gap: 8px; max-width: none }
 p { margin: 0 }
