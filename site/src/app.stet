@@ -46,7 +46,7 @@ view Page() {
 
 view Board() {
   <div class="board">
-    <section class="panel"><RoadMap/><Yard/></section>
+    <section class="panel" id="roadside" tabindex="-1"><RoadMap/><Yard/></section>
     <div class="column">
       if journey.showing is some(showing) {
         <OnTheRoad paid={showing.paid}/>

@@ -11,7 +11,7 @@ fn named_toll(village: Village) -> Text {
 }
 
 pub view HarvestPlan() {
-  <section class="panel padded" tabindex="-1" autofocus>
+  <section class="panel padded">
     <header><h2>"Harvest time"</h2><p>"Every toll is named"</p></header>
     <p class="brief">
       "You’ve lifted "<strong>{wording.onions(session.game.harvest())}</strong>

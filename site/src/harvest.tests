@@ -42,6 +42,7 @@ test "the harvest shows each deduction in turn, and is then compared with the be
   expect text_of(tab, ".score") == "32 of 72 reached the market"
   expect text_of(tab, ".standing")
     == "3 of the 4 open routes would have beaten yours, the best by 14 onions."
+  expect text_of(tab, ".news").starts_with("You sold 32 onions,")
   expect text_of(tab, ".cut") == "−22 | −16 | −2"
   expect text_of(tab, ".chosen .sum") == "72 − 22 = 50 | 50 − 16 = 34 | 34 − 2 = 32"
   expect text_of(tab, ".best .village-name") == "Bramley | Clove"
@@ -70,4 +71,34 @@ test "watching the best route, and leaving halfway, doesn't change the result" {
   tab.click("Shallot Vale (2 of 3 rosettes)")
   expect text_of(tab, ".cut") == "−24 | free | −4"
   expect text_of(tab, ".score") == "44 of 72 reached the market"
+}
+
+test "a double click on Send can't land on Skip" {
+  tab = open_tab("/")
+  name_the_vale(tab)
+  go_through(tab, ["Ashby", "Clove"])
+  tab.click("Send the harvest")
+  wait(500ms)
+  expect tab.is_disabled("Skip to the market")
+}
+
+test "the arrow keys pass over a finished map without losing the focus" {
+  tab = open_tab("/")
+  name_the_vale(tab)
+  sell_through(tab, ["Ashby", "Clove"])
+  tab.click("Leek Fen")
+  tab.press("left")
+  tab.press("left")
+  expect tab.is_focused("Garlic Marches")
+}
+
+test "a trial that's still on the road when the last toll is named is dropped" {
+  tab = open_tab("/")
+  go_through(tab, ["Ashby"])
+  tab.click("Send a trial load")
+  name_the_vale(tab)
+  wait(2s)
+  expect text_of(tab, ".ledger header p") == "0 trial loads · par 21"
+  sell_through(tab, ["Bramley", "Clove"])
+  expect text_of(tab, ".score") == "46 of 72 reached the market"
 }

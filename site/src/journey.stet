@@ -42,6 +42,7 @@ pub action watch(receipt: Receipt) {
   restart if running
 
   @showing = Showing { route: receipt.route }
+  Window.scroll_into_view("roadside")
   legs = session.country.legs(receipt.route)
   for i, step in receipt.steps {
     await drive(legs[i], harvest_leg_time, step.brought)

@@ -16,7 +16,7 @@ pub view TollBook() {
   live villages: List<Village> = List.filled_by(session.game.notes.size, village => village)
   live named_count = @villages.count(village => session.game.is_named(village))
 
-  <section class="panel padded" id="toll-book" tabindex="-1">
+  <section class="panel padded" tabindex="-1">
     <header>
       <h2>"Name the tolls"</h2>
       <p class="tally">"{@named_count} of {@villages.size} named"</p>

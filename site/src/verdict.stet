@@ -11,7 +11,7 @@ pub view Verdict(outcome: Outcome) {
   live shortfall = outcome.best.arrived - outcome.chosen.arrived
   live better = outcome.arrivals.count(arrived => arrived > outcome.chosen.arrived)
 
-  <section class="panel padded verdict" tabindex="-1" autofocus>
+  <section class="panel padded verdict">
     <h2>
       if @shortfall == 0 { "You know your onions!" } else { "There was a better way" }
     </h2>

@@ -100,12 +100,15 @@ view HarvestNews() {
         } else {
           "The harvest sets out…"
         }
-      } else {
-        "The harvest is sold, and the donkey has earned a rest."
+      } else if session.outcome is some(outcome) {
+        "You sold {wording.onions(outcome.chosen.arrived)}, and the donkey has earned a rest."
       }
     </p>
-    if journey.showing is not none {
-      <button on.click={journey.stop()}>"Skip to the market"</button>
+    if journey.showing is some(showing) {
+      // This takes the Send button's place, so at first it mustn't hear the end of a double click.
+      <button disabled={showing.paid.is_empty()} on.click={journey.stop()}>
+        "Skip to the market"
+      </button>
     }
   </div>
 }
