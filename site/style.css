@@ -23,9 +23,10 @@
   --card: var(--paper);
   --popover: var(--paper);
   --border: var(--rule);
-  --secondary: #f3e9d2;
-  --muted: #f7efdc;
-  --accent: #f0e5ca;
+  --secondary: var(--parchment);
+  --muted: var(--parchment);
+  --muted-foreground: var(--faded-ink);
+  --accent: var(--parchment);
 }
 
 /* Each village has one color, for its roofs and wherever it's named. */

@@ -16,5 +16,5 @@
 
 input, select { display: inline-block; width: auto; margin-block: 2px; font-weight: bold }
 input { width: 4.2rem }
-select { max-width: 8.5rem; text-overflow: ellipsis }
+select { field-sizing: content }
 input:invalid { border-color: var(--wrong); background: #fdece7 }
