@@ -66,6 +66,9 @@ pub fn Game.is_named(self, village: Village) -> Bool { @notes[village].named is 
 
 // The toll in the village's own words, which stays secret until it has been named.
 pub fn Game.official_toll(self, village: Village) -> Toll? {
+  require village < @notes.size
+  claim if @notes[village].named is none { result is none }
+
   if @is_named(village) { @year.tolls[village] } else { none }
 }
 
@@ -138,6 +141,7 @@ pub fn Game.lead(self) -> Lead? {
 pub fn Game.send_harvest(edit self, route: Route) -> Bool {
   claim result == old (@stage() == :planning and is_route(@open_roads(), route))
   claim @harvest_route == (if result { some(route) } else { old @harvest_route })
+  claim if result { old @harvest_route is none }
 
   if @stage() != :planning or not is_route(@open_roads(), route) { return false }
   @harvest_route = route
