@@ -27,3 +27,13 @@ test "the chart plots this route's trials alone, and the line of the pencilled t
   tab.type("Fee", "30")
   expect text_of(tab, ".chart .loss") == "0 | 8 | 16 | 24 | 32"
 }
+
+test "the same villages in the other order have a chart of their own" {
+  tab = open_tab("/")
+  go_through(tab, ["Ashby", "Bramley"])
+  send(tab, [120])
+  expect tab.attribute(css(".chart circle"), "data-tip") == "Sent 120, lost 70"
+  tab.click("Clear route")
+  go_through(tab, ["Bramley", "Ashby"])
+  expect tab.count(css(".chart circle")) == 0
+}

@@ -60,3 +60,16 @@ test "going from a large map to a small one leaves no village behind" {
   tab.click("Shallot Vale")
   expect text_of(tab, ".sentence") == "What might Ashby take? Pick a kind to pencil in."
 }
+
+test "the fen's tolls can all be spelled out, and started batches differ from full ones" {
+  tab = open_tab("/")
+  tab.click("Leek Fen")
+  name_toll(tab, "Alder", "A flat fee", [("Fee", "9")])
+  name_toll(tab, "Cress", "A share", [("Share", "a tenth"), ("Rounding", "up")])
+  name_toll(tab, "Dabwick", "The leftovers", [("Sack", "15")])
+  name_toll(tab, "Bittern", "So many per batch", [("Fee", "2"), ("Batch", "20")])
+  expect text_of(tab, ".refused") == "Refused: 2 per full 20"
+  tab.type("Batches counted", "started")
+  tab.click("Name this toll")
+  expect tab.is_visible("Harvest time")
+}
