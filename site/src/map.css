@@ -45,8 +45,8 @@ button.plate:disabled { opacity: 1 }
 }
 
 @media (prefers-reduced-motion: no-preference) {
-  .leg { animation: march 1.2s linear infinite }
-  .beckoning:enabled { animation: beckon 1.6s ease-out infinite }
+  .leg { animation: march 1.2s linear 4 }
+  .beckoning:enabled { animation: beckon 1.6s ease-out 15 }
 }
 
 @keyframes march { to { stroke-dashoffset: -20 } }
