@@ -44,30 +44,59 @@ pub fn can_drive(roads: [Road], stops: [Village]) -> Bool {
   true
 }
 
+// What counts as a route, in the player's terms. It shares no helper with the code, so that a slip
+// in one can't change the rule too.
+spec fn leads_to_market(roads: [Road], stops: [Village]) -> Bool {
+  if stops.is_empty() { return has_road(roads, :farm, :market) }
+
+  has_road(roads, :farm, :village(stops[0]))
+    and every i in 1..stops.size { has_road(roads, :village(stops[i - 1]), :village(stops[i])) }
+    and has_road(roads, :village(stops[stops.size - 1]), :market)
+    and has_no_repeats(stops)
+}
+
+spec fn has_road(roads: [Road], a: Place, b: Place) -> Bool {
+  any road in roads {
+    (road.from, road.to) == (a, b) or (road.to, road.from) == (a, b)
+  }
+}
+
+spec fn has_no_repeats<T: Equal>(items: [T]) -> Bool {
+  every later in 0..items.size {
+    every earlier in 0..later { items[earlier] != items[later] }
+  }
+}
+
 pub fn is_route(roads: [Road], stops: [Village]) -> Bool {
+  claim result == leads_to_market(roads, stops)
+
   can_drive(roads, stops) and are_joined(roads, end_of(stops), :market)
 }
 
 // The villages that the cart can go on to.
 pub fn next_stops(roads: [Road], stops: [Village]) -> List<Village> {
   claim every village: Village { result.has(village) == can_go_on(roads, stops, village) }
+  claim has_no_repeats(result)
 
   here = end_of(stops)
   var found = List<Village>()
   for road in roads {
     there = if road.from == here { road.to } else if road.to == here { road.from } else { continue }
-    if there is :village(village) and not stops.has(village) { found.push(village) }
+    :village(village) = there else continue
+    if not stops.has(village) and not found.has(village) { found.push(village) }
   }
 
   found
 }
 
-// Every way from the farm to the market.
+// Every way from the farm to the market, once each.
 pub fn all_routes(roads: [Road]) -> List<Route> {
   claim every route in result { is_route(roads, route) }
   claim every route: Route {
     if is_route(roads, route) { result.has(route) }
   }
+
+  claim has_no_repeats(result)
 
   routes_from(roads, [])
 }
@@ -78,10 +107,12 @@ spec fn begins_with(route: [Village], start: [Village]) -> Bool {
 
 fn routes_from(roads: [Road], start: Route) -> List<Route> {
   proved require can_drive(roads, start)
-  claim every route in result { is_route(roads, route) }
+  claim every route in result { is_route(roads, route) and begins_with(route, start) }
   claim every route: Route {
     if is_route(roads, route) and begins_with(route, start) { result.has(route) }
   }
+
+  claim has_no_repeats(result)
 
   var found = List<Route>()
   if are_joined(roads, end_of(start), :market) { found.push(start) }
@@ -92,6 +123,11 @@ fn routes_from(roads: [Road], start: Route) -> List<Route> {
       if is_route(roads, route) and begins_with(route, start) {
         found.has(route) or (route.size > start.size and choices[i..].has(route[start.size]))
       }
+    }
+
+    // No route that's found goes on by one of those choices, so none is found twice.
+    invariant every route in found {
+      route.size == start.size or not choices[i..].has(route[start.size])
     }
 
     found.append(routes_from(roads, copy start + [village]))

@@ -22,3 +22,8 @@ test "a route keeps to the roads, never doubles back, and ends at the market" {
 }
 
 test "a map without roads has no routes" { expect all_routes([]).is_empty() }
+
+test "two roads between the same places make one route" {
+  beside = [Road { from: :village(0), to: :farm, is_low: true }]
+  expect all_routes(diamond + beside) == all_routes(diamond)
+}
