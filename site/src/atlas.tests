@@ -1,3 +1,4 @@
+import ./roads { all_routes, high_roads }
 import ./toll { Toll }
 import ./year { draw_year, is_good_puzzle }
 
@@ -27,4 +28,16 @@ test "every map has later years, which differ from one to the next" {
     expect year.tolls.all(has_round_limit)
     last = year
   }
+}
+
+// The proofs take each map's roads as they're given.
+test "each map's roads join its own places, and the harvest can pass through every village" {
+  country = each(Region.all).country()
+  villages = List.filled_by(country.sites.size, i => Place.village(i))
+  places = villages + [Place.farm, Place.market]
+  expect country.roads().all(road => places.has(road.from) and places.has(road.to))
+  expect country.roads().any(road => road.is_low)
+
+  routes = all_routes(high_roads(country.roads()))
+  for village in 0..country.sites.size { expect routes.any(route => route.has(village)) }
 }

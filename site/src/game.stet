@@ -33,6 +33,15 @@ pub type Game {
   }
   // The harvest only leaves once every toll has been named.
   claim @harvest_route is none or @notes.all(note => note.named is not none)
+  // No move changes the tolls or the harvest's size, and none changes anything once it's sold.
+  claim every method { @region == old @region and @year == old @year }
+  claim every method {
+    if old @harvest_route is not none { identical(self, old self) }
+  }
+  // A toll stays named, so the marsh never opens again.
+  claim every method {
+    every village, note in old @notes { note.named is none or @notes[village] == note }
+  }
 
 Trial is Json
 Gossip is Json
@@ -73,12 +82,21 @@ pub fn Game.official_toll(self, village: Village) -> Toll? {
 }
 
 pub fn Game.stage(self) -> Stage {
+  claim (result == :deducing) == any note in @notes { note.named is none }
+  claim (result == :sold) == (@harvest_route is not none)
+
   if @harvest_route is not none { return :sold }
   if @notes.all(note => note.named is not none) { :planning } else { :deducing }
 }
 
 // The marsh floods as soon as the last toll is named.
 pub fn Game.open_roads(self) -> List<Road> {
+  claim every road: Road {
+    is_drawn = any track in @region.country().tracks { track.road == road }
+    is_flooded = road.is_low and every note in @notes { note.named is not none }
+    result.has(road) == (is_drawn and not is_flooded)
+  }
+
   roads = @region.country().roads()
   if @stage() == :deducing { roads } else { high_roads(roads) }
 }
@@ -142,6 +160,10 @@ pub fn Game.send_harvest(edit self, route: Route) -> Bool {
   claim result == old (@stage() == :planning and is_route(@open_roads(), route))
   claim @harvest_route == (if result { some(route) } else { old @harvest_route })
   claim if result { old @harvest_route is none }
+  claim identical(self, Game { ..old self, harvest_route: @harvest_route })
+
+  // The harvest never sets out across the marsh.
+  claim if result { is_route(@region.country().roads().filter(road => not road.is_low), route) }
 
   if @stage() != :planning or not is_route(@open_roads(), route) { return false }
   @harvest_route = route
