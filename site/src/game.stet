@@ -3,7 +3,7 @@
 import json { Json }
 import ./atlas { Region }
 import ./clues { Lead, next_lead }
-import ./haul { Deduction, arrival, best_route, deductions }
+import ./haul { Deduction, all_arrivals, arrival, best_route, deductions }
 import ./roads { Road, Route, Village, all_routes, high_roads, is_route }
 import ./toll { Kind, Load, Toll }
 import ./year { Year, draw_year }
@@ -163,7 +163,9 @@ pub fn Game.send_harvest(edit self, route: Route) -> Bool {
   claim identical(self, Game { ..old self, harvest_route: @harvest_route })
 
   // The harvest never sets out across the marsh.
-  claim if result { is_route(@region.country().roads().filter(road => not road.is_low), route) }
+  claim if result {
+    is_route(@region.country().roads().filter(road => not road.is_low), route)
+  }
 
   if @stage() != :planning or not is_route(@open_roads(), route) { return false }
   @harvest_route = route
@@ -172,6 +174,20 @@ pub fn Game.send_harvest(edit self, route: Route) -> Bool {
 
 // The harvest's way along one route, under the true tolls.
 pub data Receipt { route: Route, steps: List<Deduction>, arrived: Load }
+
+// A receipt has a step for each stop, and accounts for every onion.
+spec fn is_complete(receipt: Receipt, year: Year) -> Bool {
+  Receipt { route, steps, arrived } = receipt
+  steps.size == route.size
+    and steps.sum(step => step.taken) + arrived == year.harvest
+    and every i, step in steps {
+      step.village == route[i]
+        and step.brought == (if i == 0 { year.harvest } else { steps[i - 1].left })
+        and step.village < year.tolls.size
+        and step.taken == year.tolls[step.village].cut(step.brought)
+        and step.left == step.brought - step.taken
+    }
+}
 
 pub data Outcome {
   chosen: Receipt,
@@ -192,6 +208,24 @@ pub fn Game.outcome(self) -> Outcome? {
       and outcome.best.arrived == arrival(@year.tolls, outcome.best.route, @year.harvest)
   }
 
+  // The player can watch every deduction, on both routes.
+  claim if result is some(outcome) {
+    is_complete(outcome.chosen, @year) and is_complete(outcome.best, @year)
+  }
+
+  // The harvest is ranked among all the open routes, with each counted once.
+  claim if result is some(outcome) {
+    routes = all_routes(@open_roads())
+    outcome.arrivals.size == routes.size and every i, route in routes {
+      outcome.arrivals[i] == arrival(@year.tolls, route, @year.harvest)
+    }
+  }
+
+  // The player is told that no route does better just when that's so.
+  claim if result is some(outcome) and is_route(@open_roads(), outcome.chosen.route) {
+    outcome.is_perfect() == every arrived in outcome.arrivals { arrived <= outcome.chosen.arrived }
+  }
+
   // Nobody is shown a "best" route that another would have beaten.
   claim every other: Route {
     if result is some(outcome) and is_route(@open_roads(), other) {
@@ -205,11 +239,13 @@ pub fn Game.outcome(self) -> Outcome? {
   Outcome {
     chosen: receipt(@year, chosen),
     best: receipt(@year, best),
-    arrivals: all_routes(roads).map(route => arrival(@year.tolls, route, @year.harvest)),
+    arrivals: all_arrivals(roads, @year.tolls, @year.harvest),
   }
 }
 
 fn receipt(year: Year, route: Route) -> Receipt {
+  claim is_complete(result, year)
+
   Receipt {
     route,
     steps: deductions(year.tolls, route, year.harvest),

@@ -47,6 +47,17 @@ pub fn deductions(tolls: [Toll], route: [Village], load: Load) -> List<Deduction
   steps
 }
 
+// What would arrive by each route, in the order of `all_routes`.
+pub fn all_arrivals(roads: [Road], tolls: [Toll], load: Load) -> List<Load> {
+  claim result.size == all_routes(roads).size
+  claim every i, route in all_routes(roads) { result[i] == arrival(tolls, route, load) }
+
+  var arrivals = List<Load>()
+  for route in all_routes(roads) { arrivals.push(arrival(tolls, route, load)) }
+
+  arrivals
+}
+
 // The route on which the most onions arrive. It's none only if there's no way to the market.
 pub fn best_route(roads: [Road], tolls: [Toll], load: Load) -> Route? {
   claim if result is some(best) { is_route(roads, best) }
