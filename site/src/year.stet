@@ -2,8 +2,8 @@
 import json { Json }
 import random { Rng }
 import ./clues { are_deducible }
-import ./haul { arrival }
-import ./roads { Road, all_routes, high_roads }
+import ./haul { all_arrivals, arrival }
+import ./roads { Road, Route, all_routes, high_roads, is_route }
 import ./toll { Counting, Kind, Load, Rounding, Toll, cart_capacity }
 
 pub data Year { number: Int, tolls: List<Toll>, harvest: Load }
@@ -12,6 +12,7 @@ Year is Json
 // Draws years until one makes a good puzzle. The same map and number always give the same year.
 pub fn draw_year(roads: [Road], village_count: Size, number: Int) -> Year {
   claim is_good_puzzle(roads, result)
+  claim result.number == number
 
   var rng = random.stream(number, village_count)
   for _ in 0..1000 {
@@ -27,14 +28,49 @@ pub fn draw_year(roads: [Road], village_count: Size, number: Int) -> Year {
 }
 
 pub fn is_good_puzzle(roads: [Road], year: Year) -> Bool {
+  claim if result {
+    any winner: Route { beats_all_others(high_roads(roads), year, winner) }
+  }
+
   has_clear_winner(high_roads(roads), year) and are_deducible(roads, year.tolls)
+}
+
+spec fn beats_all_others(roads: [Road], year: Year, winner: Route) -> Bool {
+  is_route(roads, winner) and every other: Route {
+    if is_route(roads, other) and other != winner {
+      arrival(year.tolls, other, year.harvest) < arrival(year.tolls, winner, year.harvest)
+    }
+  }
 }
 
 // Whether one route beats all the others, and saves at least a third of the harvest.
 fn has_clear_winner(roads: [Road], year: Year) -> Bool {
-  arrivals = all_routes(roads).map(route => arrival(year.tolls, route, year.harvest))
+  claim result == any winner: Route {
+    beats_all_others(roads, year, winner)
+      and 3 * arrival(year.tolls, winner, year.harvest) >= year.harvest
+  }
+
+  arrivals = all_arrivals(roads, year.tolls, year.harvest)
   most = arrivals.max() else return false
+  spec routes = all_routes(roads)
+  spec first = arrivals.find(most) else 0
+
+  // Only a route that brings the most can be the winner.
+  prove every winner: Route {
+    if beats_all_others(roads, year, winner) { winner == routes[first] }
+  }
+
+  proof is_alone(arrivals, first)
+  prove (arrivals.count(arrived => arrived == most) == 1)
+    == beats_all_others(roads, year, routes[first])
   arrivals.count(arrived => arrived == most) == 1 and 3 * most >= year.harvest
+}
+
+// A count of one means that no other position has the same number.
+proof fn is_alone(arrivals: [Load], at: Int) {
+  require 0 <= at < arrivals.size
+  claim (arrivals.count(arrived => arrived == arrivals[at]) == 1)
+    == every i, arrived in arrivals { i == at or arrived != arrivals[at] }
 }
 
 // Villages like round numbers, which also keeps the search for a limit short.

@@ -1,0 +1,29 @@
+// Each village has a road to itself, so any tolls can be deduced.
+const fork: List<Road> = [
+  Road { from: :farm, to: :village(0) },
+  Road { from: :farm, to: :village(1) },
+  Road { from: :village(0), to: :market },
+  Road { from: :village(1), to: :market },
+]
+
+fn year_of(tolls: List<Toll>) -> Year { Year { number: 1, tolls, harvest: 90 } }
+
+test "a year is no good if two routes tie for the best" {
+  expect is_good_puzzle(fork, year_of([:flat(30), :above(61)]))
+  expect not is_good_puzzle(fork, year_of([:flat(30), :above(60)]))
+}
+
+test "a marsh road can neither spoil the winner nor be one" {
+  marsh = [
+    Road { from: :farm, to: :village(2), is_low: true },
+    Road { from: :village(2), to: :market },
+  ]
+  expect is_good_puzzle(fork + marsh, year_of([:flat(9), :flat(8), :flat(8)]))
+  expect not is_good_puzzle(fork + marsh, year_of([:flat(9), :flat(9), :flat(8)]))
+  expect not is_good_puzzle([Road { from: :farm, to: :market, is_low: true }], year_of([]))
+}
+
+test "the best route has to save a third of the harvest" {
+  expect is_good_puzzle(fork, year_of([:above(30), :above(20)]))
+  expect not is_good_puzzle(fork, year_of([:above(29), :above(20)]))
+}
