@@ -1,14 +1,20 @@
 // Whether the tolls on a map can be worked out from nothing but what arrives.
 import ./haul { arrival }
-import ./roads { Road, Route, Village, all_routes }
+import ./roads { Road, Route, Village, all_routes, has_no_repeats, is_route }
 import ./suspects { all_tolls }
-import ./toll { Toll, cart_capacity }
+import ./toll { Load, Toll, cart_capacity }
 
 // A route that can settle the toll of one more village.
 pub data Lead { village: Village, route: Route }
 
 // Whether no load on this route would show that the village's toll had been swapped for `suspect`.
 fn can_pass_for(tolls: [Toll], lead: Lead, suspect: Toll) -> Bool {
+  require lead.village < tolls.size
+  claim result == every load: Load {
+    arrival(tolls.with_item_at(lead.village, suspect), lead.route, load)
+      == arrival(tolls, lead.route, load)
+  }
+
   var swapped: List<Toll> = copy tolls
   swapped[lead.village] = suspect
 
@@ -22,6 +28,7 @@ fn can_pass_for(tolls: [Toll], lead: Lead, suspect: Toll) -> Bool {
 
 // Whether someone who knows the route's other tolls can rule out every wrong answer.
 fn is_telling(tolls: [Toll], lead: Lead) -> Bool {
+  require lead.village < tolls.size
   claim result == every suspect: Toll {
     if can_pass_for(tolls, lead, suspect) { suspect.matches(tolls[lead.village]) }
   }
@@ -30,9 +37,42 @@ fn is_telling(tolls: [Toll], lead: Lead) -> Bool {
     .all(suspect => not can_pass_for(tolls, lead, suspect) or suspect.matches(tolls[lead.village]))
 }
 
+// Whether the lead's village is the one unknown on its route, and trials there can settle its toll.
+pub spec fn is_lead(roads: [Road], tolls: [Toll], known: [Village], lead: Lead) -> Bool {
+  is_route(roads, lead.route)
+    and lead.village < tolls.size
+    and lead.route.has(lead.village)
+    and every stop in lead.route { known.has(stop) == (stop != lead.village) }
+    and is_telling(tolls, lead)
+}
+
+pub spec fn has_lead(roads: [Road], tolls: [Toll], known: [Village]) -> Bool {
+  any lead: Lead { is_lead(roads, tolls, known, lead) }
+}
+
 // The shortest route that has just one unknown toll, and can settle it.
 pub fn next_lead(roads: [Road], tolls: [Toll], known: [Village]) -> Lead? {
-  for route in all_routes(roads).sorted_by(route => route.size) {
+  claim if result is some(lead) { is_lead(roads, tolls, known, lead) }
+  claim every other: Lead {
+    if is_lead(roads, tolls, known, other) {
+      result is some(lead) and lead.route.size <= other.route.size
+    }
+  }
+
+  routes = all_routes(roads).sorted_by(route => route.size)
+  for at, route in routes {
+    invariant every other: Lead {
+      if is_lead(roads, tolls, known, other) { routes[at..].has(other.route) }
+    }
+
+    prove every other: Lead {
+      if is_lead(roads, tolls, known, other) and other.route == route {
+        route.filter(stop => not known.has(stop)) == [other.village]
+      }
+    } by {
+      one_unknown(route, known, other.village)
+    }
+
     [village] = route.filter(stop => not known.has(stop)) else continue
     lead = Lead { village, route: copy route }
     if is_telling(tolls, lead) { return lead }
@@ -41,10 +81,39 @@ pub fn next_lead(roads: [Road], tolls: [Toll], known: [Village]) -> Lead? {
   none
 }
 
+proof fn one_unknown(stops: [Village], known: [Village], village: Village) {
+  require has_no_repeats(stops), every stop in stops { known.has(stop) == (stop != village) }
+  claim stops.filter(stop => not known.has(stop)) == if stops.has(village) { [village] } else { [] }
+
+  if not stops.is_empty() { one_unknown(stops[..stops.size - 1], known, village) }
+}
+
 // Whether all the tolls can be settled, one after another, without a guess.
 pub fn are_deducible(roads: [Road], tolls: [Toll]) -> Bool {
-  var known = List<Village>()
-  while next_lead(roads, tolls, known) is some(lead) { known.push(lead.village) }
+  // Nobody is ever stuck, whichever tolls they've named so far.
+  claim every named: List<Village> {
+    if result and any village in 0..tolls.size { not named.has(village) } {
+      has_lead(roads, tolls, named)
+    }
+  }
 
+  var known = List<Village>()
+  while next_lead(roads, tolls, known) is some(lead) {
+    invariant known.all_distinct(village => village)
+      and every village in known { village < tolls.size }
+    invariant every named: List<Village> {
+      if any village in known { not named.has(village) } { has_lead(roads, tolls, named) }
+    }
+
+    prove every named: List<Village> {
+      if known.all(village => named.has(village)) and not named.has(lead.village) {
+        is_lead(roads, tolls, named, lead)
+      }
+    }
+
+    known.push(lead.village)
+  }
+
+  proof pigeonhole_in_range(known, village => village, 0, tolls.size)
   known.size == tolls.size
 }

@@ -6,7 +6,7 @@ import ./clues { Lead, next_lead }
 import ./haul { Deduction, all_arrivals, arrival, best_route, deductions }
 import ./roads { Road, Route, Village, all_routes, high_roads, is_route }
 import ./toll { Kind, Load, Toll }
-import ./year { Year, draw_year }
+import ./year { Year, draw_year, is_good_puzzle }
 
 pub type Stage = deducing | planning | sold
 
@@ -51,6 +51,10 @@ pub Game is Json
 pub fn Game.new(region: Region) -> Game { begin(region, region.country().first_year) }
 
 pub fn Game.next_year(self) -> Game {
+  claim is_good_puzzle(@region.country().roads(), result.year)
+  claim result.year.number == @year.number + 1
+  claim result == Game { region: @region, year: result.year, notes: List.filled(@notes.size, Note {}) }
+
   begin(@region, draw_year(@region.country().roads(), @notes.size, @year.number + 1))
 }
 

@@ -61,7 +61,7 @@ spec fn has_road(roads: [Road], a: Place, b: Place) -> Bool {
   }
 }
 
-spec fn has_no_repeats<T: Equal>(items: [T]) -> Bool {
+pub spec fn has_no_repeats<T: Equal>(items: [T]) -> Bool {
   every later in 0..items.size {
     every earlier in 0..later { items[earlier] != items[later] }
   }

@@ -1,23 +1,26 @@
 // Each year the villages set new tolls, and the farm has a new harvest.
 import json { Json }
 import random { Rng }
-import ./clues { are_deducible }
+import ./clues { are_deducible, has_lead }
 import ./haul { all_arrivals, arrival }
-import ./roads { Road, Route, all_routes, high_roads, is_route }
+import ./roads { Road, Route, Village, all_routes, high_roads, is_route }
 import ./toll { Counting, Kind, Load, Rounding, Toll, cart_capacity }
 
 pub data Year { number: Int, tolls: List<Toll>, harvest: Load }
 Year is Json
 
+// The kinds that round are the most fun to work out, so there are two of each.
+const hat: List<Kind> = Kind.all[..] + [Kind.share, Kind.per_batch]
+
 // Draws years until one makes a good puzzle. The same map and number always give the same year.
 pub fn draw_year(roads: [Road], village_count: Size, number: Int) -> Year {
+  require village_count <= hat.size
   claim is_good_puzzle(roads, result)
-  claim result.number == number
+  claim result.number == number and result.tolls.size == village_count
 
   var rng = random.stream(number, village_count)
   for _ in 0..1000 {
-    // The kinds that round are the most fun to work out, so there are two of each in the hat.
-    kinds = rng.sample(Kind.all[..] + [Kind.share, Kind.per_batch], village_count)
+    kinds = rng.sample(hat, village_count)
     var tolls = List<Toll>()
     for kind in kinds { tolls.push(draw_toll(edit rng, kind)) }
     year = Year { number, tolls, harvest: rng.between(80, cart_capacity) }
@@ -30,6 +33,12 @@ pub fn draw_year(roads: [Road], village_count: Size, number: Int) -> Year {
 pub fn is_good_puzzle(roads: [Road], year: Year) -> Bool {
   claim if result {
     any winner: Route { beats_all_others(high_roads(roads), year, winner) }
+  }
+
+  claim every named: List<Village> {
+    if result and any village in 0..year.tolls.size { not named.has(village) } {
+      has_lead(roads, year.tolls, named)
+    }
   }
 
   has_clear_winner(high_roads(roads), year) and are_deducible(roads, year.tolls)

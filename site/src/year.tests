@@ -27,3 +27,9 @@ test "the best route has to save a third of the harvest" {
   expect is_good_puzzle(fork, year_of([:above(30), :above(20)]))
   expect not is_good_puzzle(fork, year_of([:above(29), :above(20)]))
 }
+
+test "a year is no good if a toll can't be deduced" {
+  lane = fork[..1] + fork[2..] + [Road { from: :village(0), to: :village(1) }]
+  expect is_good_puzzle(lane, year_of([:above(52), :above(50)]))
+  expect not is_good_puzzle(lane, year_of([:above(51), :above(50)]))
+}
