@@ -42,6 +42,10 @@ pub type Game {
   claim every method {
     every village, note in old @notes { note.named is none or @notes[village] == note }
   }
+  // Fair play never makes a game that would be thrown away when it's loaded.
+  claim every method {
+    if is_possible(old self) { is_possible(self) }
+  }
 
 Trial is Json
 Gossip is Json
@@ -51,9 +55,11 @@ pub Game is Json
 pub fn Game.new(region: Region) -> Game { begin(region, region.country().first_year) }
 
 pub fn Game.next_year(self) -> Game {
+  claim if is_possible(self) { is_possible(result) }
   claim is_good_puzzle(@region.country().roads(), result.year)
   claim result.year.number == @year.number + 1
-  claim result == Game { region: @region, year: result.year, notes: List.filled(@notes.size, Note {}) }
+  claim result
+    == Game { region: @region, year: result.year, notes: List.filled(@notes.size, Note {}) }
 
   begin(@region, draw_year(@region.country().roads(), @notes.size, @year.number + 1))
 }
@@ -62,13 +68,55 @@ fn begin(region: Region, take year: Year) -> Game {
   Game { region, notes: List.filled(year.tolls.size, Note {}), year }
 }
 
-// Whether this game could have been played on the region's map as it is now.
+// Whether the game could have been played on its map as that is now, and under its own tolls.
+pub spec fn is_possible(game: Game) -> Bool {
+  country = game.region.country()
+  tolls = game.year.tolls
+  tolls.size == country.sites.size
+    and every trial in game.trials {
+      is_route(country.roads(), trial.route)
+        and trial.arrived == arrival(tolls, trial.route, trial.sent)
+    }
+    and every village, note in game.notes { is_honest(note, tolls[village]) }
+    and if game.harvest_route is some(route) {
+      is_route(high_roads(country.roads()), route)
+    } else {
+      true
+    }
+}
+
+// The innkeeper doesn't lie, and the right toll isn't among those that the page won't propose
+// again.
+spec fn is_honest(note: Note, toll: Toll) -> Bool {
+  (note.gossip == :nothing or note.gossip == :kind(toll.kind()) or note.gossip == :everything(toll))
+    and every refused in note.refused { not refused.matches(toll) }
+}
+
+// A game that was saved may have been damaged or edited since, or its map may have changed.
 pub fn Game.fits(self, region: Region) -> Bool {
+  claim result == (@region == region and is_possible(self))
+
+  // The ledger never shows a loss below zero.
+  claim if result {
+    every trial in @trials { trial.arrived <= trial.sent }
+  }
+
   roads = region.country().roads()
   if @harvest_route is some(route) and not is_route(high_roads(roads), route) { return false }
   @region == region
     and @notes.size == region.country().sites.size
-    and @trials.all(trial => is_route(roads, trial.route))
+    and @trials.all(trial => is_route(roads, trial.route) and trial.is_true(@year.tolls))
+    and every village in 0..@notes.size { @notes[village].is_true(@year.tolls[village]) }
+}
+
+fn Trial.is_true(self, tolls: [Toll]) -> Bool { @arrived == arrival(tolls, @route, @sent) }
+
+fn Note.is_true(self, toll: Toll) -> Bool {
+  not @has_refused(toll) and match @gossip {
+    :nothing => true
+    :kind(kind) => kind == toll.kind()
+    :everything(told) => told == toll
+  }
 }
 
 pub fn Game.year_number(self) -> Int { @year.number }

@@ -1,7 +1,7 @@
 // All that's kept between visits.
 import json { Json }
 import ./atlas { Region }
-import ./game { Game }
+import ./game { Game, is_possible }
 import ./rosette
 
 pub data Progress {
@@ -12,8 +12,11 @@ pub data Progress {
 
 Progress is Json
 
-// A saved game that no longer fits its map gives way to a new one.
+// A saved game that doesn't fit its map, or its own tolls, gives way to a new one.
 pub fn Progress.game(self, region: Region) -> Game {
+  claim result.region == region and is_possible(result)
+  claim if @games.get(region) is some(saved) and saved.fits(region) { result == saved }
+
   if @games.get(region) is some(saved) and saved.fits(region) { saved } else { Game(region) }
 }
 

@@ -25,3 +25,37 @@ test "starting the next year twice starts only one" {
   for _ in 0..2 { progress.start_next_year(:vale) }
   expect progress.game(:vale).year_number() == 2 and progress.record(:vale) == 1
 }
+
+// The save reads back as it was, and after the edit the vale starts afresh.
+fn expect_edit_is_caught(progress: Progress, truth: Str, lie: Str) {
+  saved = json.encode(progress)
+  expect json.try_decode<Progress>(saved)?.game(:vale) == progress.games[:vale]
+  expect saved.contains(truth)
+  expect json.try_decode<Progress>(saved.replace(truth, lie))?.game(:vale) == Game(:vale)
+}
+
+test "a save's trials, refusals and gossip are held to its tolls" {
+  var progress = Progress {}
+  progress.play(:vale, game => {
+    _ = game.send_trial([0], 60)
+    _ = game.propose(0, :share(4, :down))
+    game.ask_at_inn(0)
+  })
+
+  (truth, lie) = each(
+    (`"arrived":40`, `"arrived":90`),
+    (`"arrived":40`, `"arrived":39`),
+    (`"sent":60`, `"sent":61`),
+    (`"route":[0]`, `"route":[1]`),
+    (`{"share":[4,"down"]}`, `{"share":[3,"down"]}`),
+    (`{"kind":"share"}`, `{"kind":"flat"}`),
+    (`{"kind":"share"}`, `{"everything":{"flat":3}}`),
+  )
+  expect_edit_is_caught(progress, truth, lie)
+}
+
+test "a saved harvest can't have crossed the marsh" {
+  var progress = Progress {}
+  progress.play(:vale, game => sell_by_gossip(edit game, [1, 2]))
+  expect_edit_is_caught(progress, `"harvest_route":[1,2]`, `"harvest_route":[1]`)
+}

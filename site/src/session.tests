@@ -44,3 +44,21 @@ test "a save that's damaged, or doesn't fit the map, starts the map afresh" {
   tab.reload()
   expect text_of(tab, ".news").starts_with("Every village takes a secret toll.")
 }
+
+test "a saved trial that the tolls contradict starts its map afresh, and the others are kept" {
+  tab = open_tab("/")
+  tab.click("Leek Fen")
+  name_toll(tab, "Alder", "A flat fee", [("Fee", "9")])
+  tab.click("Shallot Vale")
+  go_through(tab, ["Ashby"])
+  send(tab, [60])
+  expect text_of(tab, ".news") == "You sent 60 by Ashby, and 40 arrived."
+
+  good = tab.stored(:local, "onion-road") else panic("the trial was saved")
+  tab.store(:local, "onion-road", good.replace(`"arrived":40`, `"arrived":90`))
+  if each(false, true) { tab.reload() }
+  expect text_of(tab, ".news").starts_with("Every village takes a secret toll.")
+  expect text_of(tab, ".ledger header p") == "0 trial loads · par 21"
+  tab.click("Leek Fen")
+  expect tab.is_visible("1 of 4 named")
+}
