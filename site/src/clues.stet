@@ -50,6 +50,10 @@ pub spec fn has_lead(roads: [Road], tolls: [Toll], known: [Village]) -> Bool {
   any lead: Lead { is_lead(roads, tolls, known, lead) }
 }
 
+fn shortest_first(roads: [Road]) -> List<Route> { all_routes(roads).sorted_by(route => route.size) }
+
+pub spec fn rank(roads: [Road], lead: Lead) -> Int { shortest_first(roads).find(lead.route) else 0 }
+
 // The shortest route that has just one unknown toll, and can settle it.
 pub fn next_lead(roads: [Road], tolls: [Toll], known: [Village]) -> Lead? {
   claim if result is some(lead) { is_lead(roads, tolls, known, lead) }
@@ -59,10 +63,19 @@ pub fn next_lead(roads: [Road], tolls: [Toll], known: [Village]) -> Lead? {
     }
   }
 
-  routes = all_routes(roads).sorted_by(route => route.size)
+  // The tolls have no say in which of those it is.
+  claim every other: Lead {
+    if is_lead(roads, tolls, known, other) and result is some(lead) {
+      rank(roads, lead) <= rank(roads, other)
+    }
+  }
+
+  routes = shortest_first(roads)
   for at, route in routes {
     invariant every other: Lead {
-      if is_lead(roads, tolls, known, other) { routes[at..].has(other.route) }
+      if is_lead(roads, tolls, known, other) {
+        routes.has(other.route) and not routes[..at].has(other.route)
+      }
     }
 
     prove every other: Lead {

@@ -2,11 +2,13 @@
 // file, which decides what the player may learn of them.
 import json { Json }
 import ./atlas { Region }
-import ./clues { Lead, next_lead }
+import ./clues { Lead, is_lead, next_lead }
 import ./haul { Deduction, all_arrivals, arrival, best_route, deductions }
 import ./roads { Road, Route, Village, all_routes, high_roads, is_route }
 import ./toll { Kind, Load, Toll }
 import ./year { Year, draw_year, is_good_puzzle }
+
+part secrecy
 
 pub type Stage = deducing | planning | sold
 
@@ -198,13 +200,22 @@ pub fn Game.ask_at_inn(edit self, village: Village) {
   note.gossip = if note.gossip is :nothing { :kind(toll.kind()) } else { :everything(toll) }
 }
 
+// The route to suggest. It's a hint, since choosing one that can settle a toll takes a look at it.
 pub fn Game.lead(self) -> Lead? {
-  var named = List<Village>()
-  for village in 0..@notes.size {
-    if @is_named(village) { named.push(village) }
+  next_lead(@open_roads(), @year.tolls, named_villages(@notes))
+}
+
+fn named_villages(notes: [Note]) -> List<Village> {
+  claim every village: Village {
+    result.has(village) == (village < notes.size and notes[village].named is not none)
   }
 
-  next_lead(@open_roads(), @year.tolls, named)
+  var named = List<Village>()
+  for village, note in notes {
+    if note.named is not none { named.push(village) }
+  }
+
+  named
 }
 
 // There's one harvest a year, so this returns false if it has already gone.

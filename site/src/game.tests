@@ -57,3 +57,11 @@ test "the next year starts from nothing" {
   game = solved_vale().next_year()
   expect game.year_number() == 2 and game.notes.all(note => note == Note {})
 }
+
+// This is the one thing that a suggestion gives away. No more than fifty get past Ashby here.
+test "a suggestion passes over a route that couldn't settle the toll" {
+  (clove, first_stop) = each((Toll.flat(5), Village(0)), (Toll.heavy(5, 60), Village(1)))
+  var game = begin(:vale, Year { number: 1, tolls: [:above(50), :flat(4), clove], harvest: 90 })
+  expect game.propose(0, :above(50)) and game.propose(1, :flat(4))
+  expect game.lead() == Lead { village: 2, route: [first_stop, 2] }
+}

@@ -36,3 +36,11 @@ test "one load is enough to tell two tolls apart, at either end of the range" {
   expect not Toll.heavy(1, 119).matches(:heavy(2, 119))
   expect not Toll.flat(1).matches(:heavy(1, 1))
 }
+
+test "each toll knows its kind" {
+  tolls: List<Toll> = [
+    :share(2, :up), :per_batch(1, 2, :full), :above(1), :flat(1), :leftovers(2), :heavy(1, 1),
+  ]
+  expect tolls.map(toll => toll.kind().name).join(" ")
+    == "share per_batch above flat leftovers heavy"
+}
