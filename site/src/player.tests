@@ -1,5 +1,7 @@
 // The steps that the page tests share.
 import test_tabs { BrowserTab, css, wait }
+import ./country { Country }
+import ./toll { Toll }
 
 pub fn go_through(tab: BrowserTab, names: [Str]) {
   for name in names { tab.click("Go through {name}") }
@@ -31,6 +33,20 @@ pub fn name_the_vale(tab: BrowserTab) {
   name_toll(tab, "Ashby", "A share", [("Share", "a third")])
   name_toll(tab, "Bramley", "All above a limit", [("Limit", "50")])
   name_toll(tab, "Clove", "So many per batch", [("Batch", "12")])
+}
+
+pub fn name_all(tab: BrowserTab, country: Country, tolls: [Toll]) {
+  for village, toll in tolls {
+    name = country.name(village)
+    match toll {
+      :share(parts, rounding) => name_toll(tab, name, "A share", [("Share", "{parts}"), ("Rounding", rounding.name)])
+      :per_batch(fee, batch, counting) => name_toll(tab, name, "So many per batch", [("Fee", "{fee}"), ("Batch", "{batch}"), ("Batches counted", counting.name)])
+      :above(limit) => name_toll(tab, name, "All above a limit", [("Limit", "{limit}")])
+      :flat(fee) => name_toll(tab, name, "A flat fee", [("Fee", "{fee}")])
+      :leftovers(sack) => name_toll(tab, name, "The leftovers", [("Sack", "{sack}")])
+      :heavy(fee, limit) => name_toll(tab, name, "A heavy-load fee", [("Fee", "{fee}"), ("Limit", "{limit}")])
+    }
+  }
 }
 
 pub fn sell_through(tab: BrowserTab, names: [Str]) {
