@@ -178,6 +178,17 @@ pub fn Game.propose(edit self, village: Village, toll: Toll) -> Bool {
   require village < @notes.size
   claim result == every load: Load { toll.cut(load) == @year.tolls[village].cut(load) }
   claim @is_named(village) == (result or old @is_named(village))
+  claim if result and not old @is_named(village) {
+    @notes[village] == Note { ..old @notes[village], named: toll }
+  }
+
+  // Every wrong guess goes on the record.
+  claim if not @is_named(village) {
+    is_repeat = any earlier in old @notes[village].refused { earlier.matches(toll) }
+    @notes[village].refused == old @notes[village].refused + (if is_repeat { [] } else { [toll] })
+      and @notes[village].gossip == old @notes[village].gossip
+  }
+
   claim every other, note in old @notes { other == village or @notes[other] == note }
   claim identical(self, Game { ..old self, notes: @notes })
 
@@ -194,6 +205,12 @@ pub fn Note.has_refused(self, toll: Toll) -> Bool { @refused.any(other => other.
 
 // The innkeeper tells the kind of toll first, and the whole of it if asked again.
 pub fn Game.ask_at_inn(edit self, village: Village) {
+  require village < @notes.size
+  claim @is_named(village) or @notes[village].gossip is not :nothing
+  claim @notes[village] == Note { ..old @notes[village], gossip: @notes[village].gossip }
+  claim every other, note in old @notes { other == village or @notes[other] == note }
+  claim identical(self, Game { ..old self, notes: @notes })
+
   toll = @year.tolls[village]
   edit note = @notes[village]
   if note.named is not none { return }

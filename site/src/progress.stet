@@ -21,6 +21,12 @@ pub fn Progress.game(self, region: Region) -> Game {
 }
 
 pub fn Progress.play<R: Owned>(edit self, region: Region, move: fn(edit Game) -> R) -> R {
+  claim every other: Region {
+    other == region or @games.get(other) == old @games.get(other)
+  }
+
+  claim @past_records == old @past_records
+
   var played = @game(region)
   answer = move(edit played)
   @games[region] = played
@@ -29,11 +35,25 @@ pub fn Progress.play<R: Owned>(edit self, region: Region, move: fn(edit Game) ->
 
 // The most rosettes that any one year on this map has won.
 pub fn Progress.record(self, region: Region) -> Int {
+  claim result >= (@past_records.get(region) else 0) and result >= rosette.won(@game(region)).size
+
   max(@past_records.get(region) else 0, rosette.won(@game(region)).size)
 }
 
 // A year has to be finished first, so a second press can't throw the new one away.
 pub fn Progress.start_next_year(edit self, region: Region) {
+  claim if old @game(region).stage() == :sold {
+    @past_records.get(region) == old @record(region)
+  } else {
+    identical(self, old self)
+  }
+
+  claim every other: Region {
+    other == region
+      or (@games.get(other) == old @games.get(other)
+        and @past_records.get(other) == old @past_records.get(other))
+  }
+
   finished = @game(region)
   if finished.stage() != :sold { return }
   @past_records[region] = @record(region)

@@ -59,3 +59,12 @@ test "a saved harvest can't have crossed the marsh" {
   progress.play(:vale, game => sell_by_gossip(edit game, [1, 2]))
   expect_edit_is_caught(progress, `"harvest_route":[1,2]`, `"harvest_route":[1]`)
 }
+
+test "a better year raises a map's record, and the next year doesn't take it away" {
+  var progress = Progress {}
+  progress.past_records[:vale] = 1
+  progress.play(:vale, game => sell_by_gossip(edit game, [1, 2]))
+  expect progress.record(:vale) == 2
+  progress.start_next_year(:vale)
+  expect progress.record(:vale) == 2
+}

@@ -16,6 +16,14 @@ pub fn has_gossiped(game: Game) -> Bool { game.notes.any(note => note.gossip is 
 
 // Rosettes are only given once the harvest is sold.
 pub fn won(game: Game) -> List<Rosette> {
+  claim if game.harvest_route is none { result.is_empty() }
+  claim if game.outcome() is some(outcome) {
+    is_sharp = every note in game.notes { note.refused.is_empty() and note.gossip is :nothing }
+    result.has(:thrift) == (game.trials.size <= 7 * game.notes.size)
+      and result.has(:sharp_eye) == is_sharp
+      and result.has(:best_route) == (outcome.chosen.arrived == outcome.best.arrived)
+  }
+
   outcome = game.outcome() else return []
   Rosette.all.filter(rosette => match rosette {
     :thrift => game.trials.size <= par(game)
