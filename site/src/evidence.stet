@@ -1,13 +1,34 @@
 // Sets the player's beliefs against their trials. Nothing here sees the true tolls.
 import fields
 import ./game { Trial }
+import ./haul { left_after }
 import ./roads { Village }
 import ./toll { Load, Toll, cart_capacity }
 
+spec fn are_right(beliefs: [Toll?], tolls: [Toll], route: [Village]) -> Bool {
+  beliefs.size == tolls.size and every village in route {
+    village < tolls.size and beliefs[village] is some(belief) and belief.matches(tolls[village])
+  }
+}
+
 // What would arrive if the beliefs were right. It's none if a village on the route has none.
 pub fn expected_arrival(beliefs: [Toll?], route: [Village], load: Load) -> Load? {
+  claim (result is none)
+    == any village in route { village < beliefs.size and beliefs[village] is none }
+
+  // A player who has the tolls right is never told that a trial doesn't fit.
+  claim every tolls: List<Toll> {
+    if are_right(beliefs, tolls, route) { result == left_after(tolls, route, load) }
+  }
+
   var left = load
-  for village in route { left -= (try beliefs[village]).cut(left) }
+  for i, village in route {
+    invariant every tolls: List<Toll> {
+      if are_right(beliefs, tolls, route) { left == left_after(tolls, route[..i], load) }
+    }
+
+    left -= (try beliefs[village]).cut(left)
+  }
 
   left
 }
@@ -16,6 +37,13 @@ pub data Entry { number: Int, sent: Int, arrived: Int, lost: Int, expected_loss:
 pub Entry is fields.Fields
 
 pub fn entries(trials: [Trial], beliefs: [Toll?]) -> List<Entry> {
+  claim result.size == trials.size
+  claim every i, entry in result {
+    Trial { route, sent, arrived } = trials[i]
+    (entry.number, entry.sent, entry.arrived, entry.lost) == (i + 1, sent, arrived, sent - arrived)
+      and (entry.expected_loss == entry.lost) == (expected_arrival(beliefs, route, sent) == arrived)
+  }
+
   List.filled_by(trials.size, i => {
     Trial { route, sent, arrived } = trials[i]
     expected_loss = expected_arrival(beliefs, route, sent).map(expected => sent - expected)

@@ -6,7 +6,7 @@ import ./toll { Load, Toll }
 pub data Deduction { village: Village, brought: Load, taken: Load, left: Load }
 
 // Each village takes its cut of what the one before it left.
-spec fn left_after(tolls: [Toll], stops: [Village], load: Load) -> Load {
+pub spec fn left_after(tolls: [Toll], stops: [Village], load: Load) -> Load {
   require every village in stops { village < tolls.size }
 
   last = stops.last() else return load
