@@ -39,12 +39,18 @@ pub fn name_all(tab: BrowserTab, country: Country, tolls: [Toll]) {
   for village, toll in tolls {
     name = country.name(village)
     match toll {
-      :share(parts, rounding) => name_toll(tab, name, "A share", [("Share", "{parts}"), ("Rounding", rounding.name)])
-      :per_batch(fee, batch, counting) => name_toll(tab, name, "So many per batch", [("Fee", "{fee}"), ("Batch", "{batch}"), ("Batches counted", counting.name)])
+      :share(parts, rounding) =>
+        name_toll(tab, name, "A share", [("Share", "{parts}"), ("Rounding", rounding.name)])
+      :per_batch(fee, batch, counting) => name_toll(tab, name, "So many per batch", [
+        ("Fee", "{fee}"),
+        ("Batch", "{batch}"),
+        ("Batches counted", counting.name),
+      ])
       :above(limit) => name_toll(tab, name, "All above a limit", [("Limit", "{limit}")])
       :flat(fee) => name_toll(tab, name, "A flat fee", [("Fee", "{fee}")])
       :leftovers(sack) => name_toll(tab, name, "The leftovers", [("Sack", "{sack}")])
-      :heavy(fee, limit) => name_toll(tab, name, "A heavy-load fee", [("Fee", "{fee}"), ("Limit", "{limit}")])
+      :heavy(fee, limit) =>
+        name_toll(tab, name, "A heavy-load fee", [("Fee", "{fee}"), ("Limit", "{limit}")])
     }
   }
 }
