@@ -63,7 +63,8 @@ pub fn next_lead(roads: [Road], tolls: [Toll], known: [Village]) -> Lead? {
     }
   }
 
-  // The tolls have no say in which of those it is.
+  // Among the leads, only the map decides which comes first.
+  claim if result is some(lead) { shortest_first(roads).has(lead.route) }
   claim every other: Lead {
     if is_lead(roads, tolls, known, other) and result is some(lead) {
       rank(roads, lead) <= rank(roads, other)
@@ -112,12 +113,11 @@ pub fn are_deducible(roads: [Road], tolls: [Toll]) -> Bool {
 
   var known = List<Village>()
   while next_lead(roads, tolls, known) is some(lead) {
-    invariant known.all_distinct(village => village)
-      and every village in known { village < tolls.size }
     invariant every named: List<Village> {
       if any village in known { not named.has(village) } { has_lead(roads, tolls, named) }
     }
 
+    // This lead serves any player who has named all the villages before it, but not its own.
     prove every named: List<Village> {
       if known.all(village => named.has(village)) and not named.has(lead.village) {
         is_lead(roads, tolls, named, lead)

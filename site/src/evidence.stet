@@ -22,13 +22,7 @@ pub fn expected_arrival(beliefs: [Toll?], route: [Village], load: Load) -> Load?
   }
 
   var left = load
-  for i, village in route {
-    invariant every tolls: List<Toll> {
-      if are_right(beliefs, tolls, route) { left == left_after(tolls, route[..i], load) }
-    }
-
-    left -= (try beliefs[village]).cut(left)
-  }
+  for village in route { left -= (try beliefs[village]).cut(left) }
 
   left
 }

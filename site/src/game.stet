@@ -2,7 +2,7 @@
 // file, which decides what the player may learn of them.
 import json { Json }
 import ./atlas { Region }
-import ./clues { Lead, is_lead, next_lead }
+import ./clues { Lead, is_lead, next_lead, rank }
 import ./haul { Deduction, all_arrivals, arrival, best_route, deductions }
 import ./roads { Road, Route, Village, all_routes, high_roads, is_route }
 import ./toll { Kind, Load, Toll }

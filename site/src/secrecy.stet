@@ -33,20 +33,14 @@ pub fn suggestion_tells_only_what_can_be_settled(a: Game, b: Game) -> Bool {
 
   (ours, theirs) = (a.lead(), b.lead())
   prove a.open_roads() == b.open_roads()
-  if ours is some(lead) {
-    prove a.can_settle(lead)
-  }
 
-  if theirs is some(lead) {
-    prove b.can_settle(lead)
-  }
-
-  if ours is some(x) and theirs is some(y) {
-    prove if a.can_settle(y) and b.can_settle(x) {
-      clues.rank(a.open_roads(), x) == clues.rank(a.open_roads(), y)
-    }
-
-    prove if a.can_settle(y) and b.can_settle(x) { x.route == y.route }
+  // Each suggestion is the first that its game allows, so if both games allow both, they're one.
+  prove if ours is some(lead) { a.can_settle(lead) }
+  prove if theirs is some(lead) { b.can_settle(lead) }
+  if ours is some(our) and theirs is some(their) {
+    spec allow_both = a.can_settle(their) and b.can_settle(our)
+    prove if allow_both { rank(a.open_roads(), our) == rank(a.open_roads(), their) }
+    prove if allow_both { our.route == their.route }
   }
 
   ours == theirs

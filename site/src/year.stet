@@ -70,6 +70,8 @@ fn has_clear_winner(roads: [Road], year: Year) -> Bool {
   }
 
   proof is_alone(arrivals, first)
+
+  // It is the winner just when no other brings as many.
   prove (arrivals.count(arrived => arrived == most) == 1)
     == beats_all_others(roads, year, routes[first])
   arrivals.count(arrived => arrived == most) == 1 and 3 * most >= year.harvest
