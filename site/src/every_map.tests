@@ -1,11 +1,12 @@
-// Plays whole years through the page on every map, and reads back all that the harvest shows.
+// Plays through the page on every map, and reads back what the trials and the harvest show.
 import test_tabs { BrowserTab, becomes_true, css, open_tab }
 import ./atlas { Region }
 import ./country { Country }
 import ./haul { arrival }
-import ./player { go_through, name_all, sell_through, text_of }
+import ./player { go_through, name_all, sell_through, send, text_of }
 import ./roads { Route, all_routes, high_roads }
-import ./wording { onions, sentence }
+import ./toll { Load }
+import ./wording { onions, sentence, sign }
 import ./year { Year, draw_year }
 
 with test_tabs
@@ -69,6 +70,15 @@ fn watch(tab: BrowserTab, country: Country, year: Year, route: Route) {
   expect becomes_true(4s, () => tab.count(css(".verdict")) == 1)
 }
 
+// The map has one line of this class for each road of the route, and no others.
+fn expect_drawn(tab: BrowserTab, class: Str, country: Country, route: Route) {
+  points = [country.farm] + route.map(village => country.sites[village].at) + [country.market]
+  expect tab.count(css(class)) == points.size - 1
+  for i in 1..points.size {
+    expect tab.count(css("{class}[d^='M {points[i - 1].svg()}'][d$='{points[i].svg()}']")) == 1
+  }
+}
+
 fn play_year(tab: BrowserTab, country: Country, year: Year) {
   name_all(tab, country, year.tolls)
   expect text_of(tab, ".season") == "Autumn, year {year.number}"
@@ -77,6 +87,7 @@ fn play_year(tab: BrowserTab, country: Country, year: Year) {
     year.tolls.size,
     village => "{country.name(village)} takes {sentence(year.tolls[village])}.",
   )
+  expect tab.texts(css(".sign")) == year.tolls.map(toll => sign(toll))
 
   // The harvest takes the longest route that isn't the best.
   ranked = all_routes(high_roads(country.roads()))
@@ -95,6 +106,9 @@ fn play_year(tab: BrowserTab, country: Country, year: Year) {
     == "{better} of the {ranked.size} open routes would have beaten yours, the best by {onions(shortfall)}."
   expect tab.texts(css(".chosen li > span")) == account(country, year, chosen)
   expect tab.texts(css(".best li > span")) == account(country, year, best)
+  expect text_of(tab, ".news").starts_with("You sold {onions(sold)},")
+  expect_drawn(tab, ".leg", country, chosen)
+  expect_drawn(tab, ".best-leg", country, best)
 
   tab.click("Watch the best route")
   watch(tab, country, year, best)
@@ -109,4 +123,31 @@ test "every map's harvest shows every deduction, in its first year and in the ne
   play_year(tab, country, country.first_year)
   tab.click("Play again with new tolls")
   play_year(tab, country, draw_year(country.roads(), country.sites.size, 2))
+}
+
+test "every map's trials show what the true tolls leave, and fit those tolls once they're named" {
+  set_time_limit(120s)
+  country = each(Region.all).country()
+  tolls = country.first_year.tolls
+  tab = open_tab("/")
+  tab.click(country.title)
+
+  // The routes run from the shortest to the longest.
+  routes = all_routes(country.roads()).sorted_by(route => route.size)
+  loads: List<Load> = [1, 2, 59, 60, 97, 119, 120]
+  var rows = List<Text>()
+  for i, load in loads {
+    route = routes[i * (routes.size - 1) / (loads.size - 1)]
+    if i > 0 { tab.click("Clear route") }
+    go_through(tab, route.map(village => country.name(village)))
+    send(tab, [load])
+
+    (way, arrived) =
+      (route.map(village => country.name(village)).join(" → "), arrival(tolls, route, load))
+    expect text_of(tab, ".news") == "You sent {load} by {way}, and {arrived} arrived."
+    rows.push("{i + 1} {way} {load} {arrived} {load - arrived} ✓ fit")
+  }
+
+  name_all(tab, country, tolls)
+  expect tab.texts(css(".ledger tbody tr")) == rows.reversed()
 }

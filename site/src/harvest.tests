@@ -102,3 +102,13 @@ test "a trial that's still on the road when the last toll is named is dropped" {
   sell_through(tab, ["Bramley", "Clove"])
   expect text_of(tab, ".score") == "46 of 72 reached the market"
 }
+
+test "each cut is marked at the village that took it" {
+  tab = open_tab("/")
+  name_the_vale(tab)
+  sell_through(tab, ["Bramley", "Ashby", "Clove"])
+  for (village, cut) in [("Bramley", "−22"), ("Ashby", "−16"), ("Clove", "−2")] {
+    place = tab.attribute(css(".pin", showing: village), "style")
+    expect place is not none and tab.attribute(css(".pin", text: cut), "style") == place
+  }
+}

@@ -1,4 +1,4 @@
-import test_tabs { open_tab }
+import test_tabs { css, open_tab }
 import ./player { name_toll, text_of }
 
 with test_tabs
@@ -24,4 +24,19 @@ test "a suggested route has one unknown toll, and the book turns to it" {
   tab.click("On to the next toll")
   expect text_of(tab, ".route") == "Farm → Barrow → Ewell → Market"
   expect text_of(tab, ".sentence").starts_with("What might Ewell take?")
+}
+
+test "the innkeeper tells of the village that's asked about, and of no other" {
+  tab = open_tab("/")
+  tab.click("Garlic Marches")
+  tab.click(css("[role=tab]", text: "Frith"))
+  for _ in 0..2 {
+    for label in ["Ask at the inn", "Tell me"] { tab.click(label) }
+  }
+
+  expect text_of(tab, ".gossip").ends_with("“They take 3 onions for every started batch of 25.”")
+  for village in ["Arden", "Bailey", "Corve", "Dore", "Eyton", "Garth"] {
+    tab.click(css("[role=tab]", text: village))
+    expect text_of(tab, ".gossip") == ""
+  }
 }
