@@ -68,3 +68,10 @@ test "a better year raises a map's record, and the next year doesn't take it awa
   progress.start_next_year(:vale)
   expect progress.record(:vale) == 2
 }
+
+test "a save with a toll that's wrongly named can't be read at all" {
+  var progress = Progress {}
+  expect progress.play(:vale, game => game.propose(1, :above(50)))
+  edited = json.encode(progress).replace(`"named":{"above":50}`, `"named":{"above":55}`)
+  expect json.try_decode<Progress>(edited) is none
+}
