@@ -16,7 +16,7 @@ spec fn Game.can_settle(self, lead: Lead) -> Bool {
   is_lead(@open_roads(), @year.tolls, named_villages(@notes), lead)
 }
 
-// This is all that the page can read of a game, besides its public fields and a suggested route.
+// This is all that the views read of a game, besides its public fields and a suggested route.
 pub proof fn alike_games_read_alike(a: Game, b: Game, village: Village) {
   require are_alike(a, b), village < a.notes.size
   claim (a.year_number(), a.harvest(), a.stage()) == (b.year_number(), b.harvest(), b.stage())
