@@ -30,6 +30,11 @@ test "every map has later years, which differ from one to the next" {
   }
 }
 
+test "each village of the moor has a toll of its own in the fourth year" {
+  tolls = draw_year(Region.moor.country().roads(), 6, 4).tolls
+  for toll in tolls { expect tolls.count(other => other.matches(toll)) == 1 }
+}
+
 // The proofs take each map's roads as they're given.
 test "each map's roads join its own places, and the harvest can pass through every village" {
   country = each(Region.all).country()
