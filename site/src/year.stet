@@ -41,6 +41,15 @@ pub fn is_good_puzzle(roads: [Road], year: Year) -> Bool {
     }
   }
 
+  // Each village takes its cut in a different way, and not just in different words.
+  claim every i, ours in year.tolls {
+    every j, theirs in year.tolls {
+      if result and i != j {
+        any load: Load { ours.cut(load) != theirs.cut(load) }
+      }
+    }
+  }
+
   has_clear_winner(high_roads(roads), year) and are_deducible(roads, year.tolls)
 }
 
