@@ -50,7 +50,15 @@ pub fn is_good_puzzle(roads: [Road], year: Year) -> Bool {
     }
   }
 
-  has_clear_winner(high_roads(roads), year) and are_deducible(roads, year.tolls)
+  are_all_different(year.tolls)
+    and has_clear_winner(high_roads(roads), year)
+    and are_deducible(roads, year.tolls)
+}
+
+fn are_all_different(tolls: [Toll]) -> Bool {
+  every i in 0..tolls.size {
+    every j in 0..tolls.size { i == j or not tolls[i].matches(tolls[j]) }
+  }
 }
 
 spec fn beats_all_others(roads: [Road], year: Year, winner: Route) -> Bool {

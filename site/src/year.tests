@@ -18,9 +18,16 @@ test "a marsh road can neither spoil the winner nor be one" {
     Road { from: :farm, to: :village(2), is_low: true },
     Road { from: :village(2), to: :market },
   ]
-  expect is_good_puzzle(fork + marsh, year_of([:flat(9), :flat(8), :flat(8)]))
-  expect not is_good_puzzle(fork + marsh, year_of([:flat(9), :flat(9), :flat(8)]))
+  expect is_good_puzzle(fork + marsh, year_of([:flat(9), :flat(8), :above(82)]))
+  expect not is_good_puzzle(fork + marsh, year_of([:flat(9), :above(81), :flat(8)]))
   expect not is_good_puzzle([Road { from: :farm, to: :market, is_low: true }], year_of([]))
+}
+
+test "a year is no good if two villages take the same, even in other words" {
+  third_way = [Road { from: :farm, to: :village(2) }, Road { from: :village(2), to: :market }]
+  roads = fork + third_way
+  expect is_good_puzzle(roads, year_of([:share(8, :down), :flat(2), :per_batch(1, 8, :started)]))
+  expect not is_good_puzzle(roads, year_of([:share(8, :up), :flat(2), :per_batch(1, 8, :started)]))
 }
 
 test "the best route has to save a third of the harvest" {
