@@ -103,3 +103,22 @@ test "the page is the same whatever the unnamed tolls are, until a different num
   wait(2s)
   expect tabs.map(tab => text_of(tab, ".news strong")) == ["40 arrived", "55 arrived", "45 arrived"]
 }
+
+// No more than fifty onions get past Ashby, so that way can only settle the first of Clove's tolls.
+test "a suggested route is the same whatever the unnamed toll is" {
+  tabs = [`{"flat":5}`, `{"heavy":[5,60]}`].map(
+    clove => open_vale(`[{"above":50},{"flat":4},` + clove + "]")
+  )
+  for tab in tabs {
+    name_toll(tab, "Ashby", "All above a limit", [("Limit", "50")])
+    name_toll(tab, "Bramley", "A flat fee", [("Fee", "4")])
+  }
+
+  button = each("Suggest a route", "On to the next toll")
+  for tab in tabs { tab.click(button) }
+  for tab in tabs {
+    expect text_of(tab, ".route") == "Farm → Ashby → Clove → Market"
+  }
+
+  expect_alike(tabs, reading)
+}
