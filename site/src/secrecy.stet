@@ -16,13 +16,14 @@ spec fn Game.can_settle(self, lead: Lead) -> Bool {
   is_lead(@open_roads(), @year.tolls, named_villages(@notes), lead)
 }
 
-// This is all that the views read of a game, besides its public fields and a suggested route.
+// This is all that the views read of a game, besides its public fields.
 pub proof fn alike_games_read_alike(a: Game, b: Game, village: Village) {
   require are_alike(a, b), village < a.notes.size
   claim (a.year_number(), a.harvest(), a.stage()) == (b.year_number(), b.harvest(), b.stage())
   claim a.is_named(village) == b.is_named(village)
   claim a.official_toll(village) == b.official_toll(village)
   claim a.open_roads() == b.open_roads()
+  claim a.lead() == b.lead()
   claim a.outcome() == b.outcome()
 }
 
