@@ -1,36 +1,55 @@
 // Whether the tolls on a map can be worked out from nothing but what arrives.
-import ./haul { arrival }
+import ./haul { arrival, left_after }
 import ./roads { Road, Route, Village, all_routes, has_no_repeats, is_route }
 import ./suspects { all_tolls }
 import ./toll { Load, Toll, cart_capacity }
 
-// A route that can settle the toll of one more village.
+// A route on which to work out the toll of one more village.
 pub data Lead { village: Village, route: Route }
+
+// Whether every load on the route would arrive the same, whichever of the two was the toll.
+pub spec fn arrive_alike(tolls: [Toll], lead: Lead, a: Toll, b: Toll) -> Bool {
+  lead.village < tolls.size
+    and every stop in lead.route { stop < tolls.size }
+    and every load: Load {
+      left_after(tolls.with_item_at(lead.village, a), lead.route, load)
+        == left_after(tolls.with_item_at(lead.village, b), lead.route, load)
+    }
+}
 
 // Whether no load on this route would show that the village's toll had been swapped for `suspect`.
 fn can_pass_for(tolls: [Toll], lead: Lead, suspect: Toll) -> Bool {
   require lead.village < tolls.size
-  claim result == every load: Load {
-    arrival(tolls.with_item_at(lead.village, suspect), lead.route, load)
-      == arrival(tolls, lead.route, load)
-  }
+  claim result == arrive_alike(tolls, lead, suspect, tolls[lead.village])
 
   var swapped: List<Toll> = copy tolls
   swapped[lead.village] = suspect
+  prove swapped == tolls.with_item_at(lead.village, suspect)
+  prove tolls.with_item_at(lead.village, tolls[lead.village]) == tolls
 
   // Most suspects give themselves away on a full cart, so that goes first.
   for load in reverse 1..=cart_capacity {
+    invariant every done: Load {
+      if done > load {
+        every stop in lead.route { stop < tolls.size }
+          and left_after(swapped, lead.route, done) == left_after(tolls, lead.route, done)
+      }
+    }
+
     if arrival(swapped, lead.route, load) != arrival(tolls, lead.route, load) { return false }
   }
 
+  prove left_after(swapped, lead.route, 0) == 0 and left_after(tolls, lead.route, 0) == 0
   true
 }
 
 // Whether someone who knows the route's other tolls can rule out every wrong answer.
-fn is_telling(tolls: [Toll], lead: Lead) -> Bool {
+pub fn is_telling(tolls: [Toll], lead: Lead) -> Bool {
   require lead.village < tolls.size
   claim result == every suspect: Toll {
-    if can_pass_for(tolls, lead, suspect) { suspect.matches(tolls[lead.village]) }
+    if arrive_alike(tolls, lead, suspect, tolls[lead.village]) {
+      suspect.matches(tolls[lead.village])
+    }
   }
 
   all_tolls()
@@ -50,24 +69,16 @@ pub spec fn has_lead(roads: [Road], tolls: [Toll], known: [Village]) -> Bool {
   any lead: Lead { is_lead(roads, tolls, known, lead) }
 }
 
-fn shortest_first(roads: [Road]) -> List<Route> { all_routes(roads).sorted_by(route => route.size) }
-
-pub spec fn rank(roads: [Road], lead: Lead) -> Int { shortest_first(roads).find(lead.route) else 0 }
+pub fn shortest_first(roads: [Road]) -> List<Route> {
+  all_routes(roads).sorted_by(route => route.size)
+}
 
 // The shortest route that has just one unknown toll, and can settle it.
-pub fn next_lead(roads: [Road], tolls: [Toll], known: [Village]) -> Lead? {
+fn next_lead(roads: [Road], tolls: [Toll], known: [Village]) -> Lead? {
   claim if result is some(lead) { is_lead(roads, tolls, known, lead) }
   claim every other: Lead {
     if is_lead(roads, tolls, known, other) {
       result is some(lead) and lead.route.size <= other.route.size
-    }
-  }
-
-  // Among the leads, only the map decides which comes first.
-  claim if result is some(lead) { shortest_first(roads).has(lead.route) }
-  claim every other: Lead {
-    if is_lead(roads, tolls, known, other) and result is some(lead) {
-      rank(roads, lead) <= rank(roads, other)
     }
   }
 

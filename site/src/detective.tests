@@ -3,6 +3,7 @@ import ./atlas { Region }
 import ./clues { Lead }
 import ./evidence { expected_arrival }
 import ./game { Game }
+import ./roads { Village }
 import ./rosette { par }
 import ./suspects { all_tolls }
 import ./toll { Load, Toll, cart_capacity }
@@ -33,26 +34,33 @@ fn most_telling_load(game: Game, lead: Lead, suspects: [Toll]) -> Load {
   best else panic("no load tells the suspects apart")
 }
 
-fn deduce(edit game: Game, lead: Lead) -> Toll {
+// The tolls that fit every trial on which the village's was the only unknown one.
+fn suspects_for(game: Game, village: Village) -> List<Toll> {
   var suspects = all_tolls()
-  while not suspects.all(suspect => suspect.matches(suspects[0])) {
-    load = most_telling_load(game, lead, suspects)
-    trial = game.send_trial(lead.route, load) else panic("a lead's route is open")
-    suspects.retain(suspect => forecasts(game, lead, [suspect], load) == [trial.arrived])
+  for trial in game.trials {
+    if trial.route.filter(stop => not game.is_named(stop)) != [village] { continue }
+    lead = Lead { village, route: copy trial.route }
+    suspects.retain(suspect => forecasts(game, lead, [suspect], trial.sent) == [trial.arrived])
   }
 
-  suspects[0]
+  suspects
+}
+
+// Names the toll if it's settled, and otherwise sends one more trial.
+fn follow(edit game: Game, lead: Lead) {
+  suspects = suspects_for(game, lead.village)
+  if suspects.all(suspect => suspect.matches(suspects[0])) {
+    expect game.propose(lead.village, suspects[0])
+  } else {
+    expect game.send_trial(lead.route, most_telling_load(game, lead, suspects)) is not none
+  }
 }
 
 test "reasoning alone names every toll within par" {
   set_time_limit(120s)
   var game = Game(each(Region.all))
   for _ in 0..8 {
-    while game.lead() is some(lead) {
-      toll = deduce(edit game, lead)
-      expect game.propose(lead.village, toll)
-    }
-
+    while game.lead() is some(lead) { follow(edit game, lead) }
     expect game.stage() == :planning
     expect game.trials.size <= par(game)
     game = game.next_year()

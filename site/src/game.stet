@@ -2,9 +2,10 @@
 // file, which decides what the player may learn of them.
 import json { Json }
 import ./atlas { Region }
-import ./clues { Lead, is_lead, next_lead, rank }
+import ./clues { Lead }
 import ./haul { Deduction, all_arrivals, arrival, best_route, deductions }
 import ./roads { Road, Route, Village, all_routes, high_roads, is_route }
+import ./suggestion { suggest }
 import ./toll { Kind, Load, Toll }
 import ./year { Year, draw_year, is_good_puzzle }
 
@@ -217,22 +218,15 @@ pub fn Game.ask_at_inn(edit self, village: Village) {
   note.gossip = if note.gossip is :nothing { :kind(toll.kind()) } else { :everything(toll) }
 }
 
-// The route to suggest. It's a hint, since choosing one that can settle a toll takes a look at it.
+// The route to suggest, which goes by what the player knows.
 pub fn Game.lead(self) -> Lead? {
-  next_lead(@open_roads(), @year.tolls, named_villages(@notes))
-}
-
-fn named_villages(notes: [Note]) -> List<Village> {
-  claim every village: Village {
-    result.has(village) == (village < notes.size and notes[village].named is not none)
+  claim if result is some(lead) {
+    is_route(@open_roads(), lead.route)
+      and lead.route.has(lead.village)
+      and every stop in lead.route { @is_named(stop) == (stop != lead.village) }
   }
 
-  var named = List<Village>()
-  for village, note in notes {
-    if note.named is not none { named.push(village) }
-  }
-
-  named
+  suggest(@open_roads(), @notes.map(note => note.named), @trials)
 }
 
 // There's one harvest a year, so this returns false if it has already gone.

@@ -8,6 +8,7 @@ pub data Deduction { village: Village, brought: Load, taken: Load, left: Load }
 // Each village takes its cut of what the one before it left.
 pub spec fn left_after(tolls: [Toll], stops: [Village], load: Load) -> Load {
   require every village in stops { village < tolls.size }
+  claim result <= load
 
   last = stops.last() else return load
   brought = left_after(tolls, stops[..stops.size - 1], load)
@@ -18,6 +19,7 @@ pub spec fn left_after(tolls: [Toll], stops: [Village], load: Load) -> Load {
 pub fn arrival(tolls: [Toll], stops: [Village], load: Load) -> Load {
   claim result == left_after(tolls, stops, load)
   claim result <= load
+  claim every village in stops { village < tolls.size }
 
   var left = load
   for village in stops { left -= tolls[village].cut(left) }

@@ -41,6 +41,7 @@ view Rules() {
     <li>"Round loads hide rounding, so try 59 as well as 60."</li>
     <li>"Limits are always multiples of five."</li>
     <li>"There’s always a route with just one unknown toll on it."</li>
+    <li>"A suggested route goes only by what you know. If it leaves you in doubt, ask again."</li>
   </ul>
   <h3>"Rosettes"</h3>
   <p>

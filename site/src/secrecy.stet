@@ -12,10 +12,6 @@ fn are_alike(a: Game, b: Game) -> Bool {
     }
 }
 
-spec fn Game.can_settle(self, lead: Lead) -> Bool {
-  is_lead(@open_roads(), @year.tolls, named_villages(@notes), lead)
-}
-
 // This is all that the views read of a game, besides its public fields.
 pub proof fn alike_games_read_alike(a: Game, b: Game, village: Village) {
   require are_alike(a, b), village < a.notes.size
@@ -25,26 +21,6 @@ pub proof fn alike_games_read_alike(a: Game, b: Game, village: Village) {
   claim a.open_roads() == b.open_roads()
   claim a.lead() == b.lead()
   claim a.outcome() == b.outcome()
-}
-
-// A suggested route does look at the unnamed tolls, but only to see which routes could settle one.
-pub fn suggestion_tells_only_what_can_be_settled(a: Game, b: Game) -> Bool {
-  require are_alike(a, b)
-  claim result or any lead: Lead { a.can_settle(lead) != b.can_settle(lead) }
-
-  (ours, theirs) = (a.lead(), b.lead())
-  prove a.open_roads() == b.open_roads()
-
-  // Each suggestion is the first that its game allows, so if both games allow both, they're one.
-  prove if ours is some(lead) { a.can_settle(lead) }
-  prove if theirs is some(lead) { b.can_settle(lead) }
-  if ours is some(our) and theirs is some(their) {
-    spec allow_both = a.can_settle(their) and b.can_settle(our)
-    prove if allow_both { rank(a.open_roads(), our) == rank(a.open_roads(), their) }
-    prove if allow_both { our.route == their.route }
-  }
-
-  ours == theirs
 }
 
 // If the same number would arrive, a trial can't tell the games apart, whatever happens on the way.

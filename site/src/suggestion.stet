@@ -1,0 +1,121 @@
+// Suggests a route from what the player knows. Throughout, `named` has each village's toll if it's
+// been named, and nothing here sees the others.
+import ./clues { Lead, arrive_alike, is_telling, shortest_first }
+import ./evidence { expected_arrival }
+import ./game { Trial }
+import ./haul { left_after }
+import ./roads { Road, Village, is_route }
+import ./suspects { all_tolls }
+import ./toll { Load, Toll, cart_capacity }
+
+// Whether these could be the true tolls, for all that the player knows.
+pub spec fn could_be(tolls: [Toll], named: [Toll?], trials: [Trial]) -> Bool {
+  tolls.size == named.size
+    and every village, belief in named {
+      if belief is some(toll) { toll.matches(tolls[village]) }
+    }
+    and every trial in trials {
+      every stop in trial.route { stop < tolls.size }
+        and trial.arrived == left_after(tolls, trial.route, trial.sent)
+    }
+}
+
+// Whether the lead's village is the one unknown on its route.
+pub spec fn has_one_unknown(named: [Toll?], lead: Lead) -> Bool {
+  lead.route.has(lead.village) and every stop in lead.route {
+    stop < named.size and (named[stop] is none) == (stop == lead.village)
+  }
+}
+
+// The shortest route that has just one unknown toll, and that isn't a dead end.
+pub fn suggest(roads: [Road], named: [Toll?], trials: [Trial]) -> Lead? {
+  claim if result is some(lead) { is_route(roads, lead.route) and has_one_unknown(named, lead) }
+
+  // There's always a suggestion while some route could settle a toll.
+  claim every tolls: List<Toll> {
+    every other: Lead {
+      if could_be(tolls, named, trials)
+          and is_route(roads, other.route)
+          and has_one_unknown(named, other)
+          and is_telling(tolls, other) {
+        result is not none
+      }
+    }
+  }
+
+  for route in shortest_first(roads) {
+    village = route.first_where(stop => named[stop] is none) else continue
+    if route.any(stop => named[stop] is none and stop != village) { continue }
+    lead = Lead { village, route: copy route }
+    if not is_dead_end(named, trials, lead) { return lead }
+  }
+
+  none
+}
+
+// Whether the trials leave the toll in doubt, and no load on this route could lessen that.
+fn is_dead_end(named: [Toll?], trials: [Trial], lead: Lead) -> Bool {
+  require lead.village < named.size
+  claim every tolls: List<Toll> {
+    if result and could_be(tolls, named, trials) and has_one_unknown(named, lead) {
+      not is_telling(tolls, lead)
+    }
+  }
+
+  suspects = all_tolls().filter(suspect => fits_trials(named, trials, lead.village, suspect))
+  first = suspects.first() else panic("the true toll fits every trial")
+  if not suspects.all(other => look_alike(named, lead, first, other)) { return false }
+
+  // The true toll is among the suspects, so each of them could pass for it.
+  prove every tolls: List<Toll> {
+    if could_be(tolls, named, trials) and has_one_unknown(named, lead) {
+      suspects.has(tolls[lead.village]) and arrive_alike(tolls, lead, first, tolls[lead.village])
+    }
+  }
+
+  prove every tolls: List<Toll> {
+    every other in suspects {
+      if could_be(tolls, named, trials) and has_one_unknown(named, lead) {
+        arrive_alike(tolls, lead, first, other)
+          and arrive_alike(tolls, lead, other, tolls[lead.village])
+      }
+    }
+  }
+
+  not suspects.all(other => other.matches(first))
+}
+
+// A trial that met another unknown toll rules nothing out.
+fn fits_trials(named: [Toll?], trials: [Trial], village: Village, suspect: Toll) -> Bool {
+  require village < named.size
+  claim every tolls: List<Toll> {
+    if could_be(tolls, named, trials) and suspect == tolls[village] { result }
+  }
+
+  beliefs = suppose(named, village, suspect)
+  trials.all(trial => {
+    expected = expected_arrival(beliefs, trial.route, trial.sent)
+    expected is none or expected == trial.arrived
+  })
+}
+
+// Whether every load on the route would arrive the same, whichever of the two was the toll.
+fn look_alike(named: [Toll?], lead: Lead, a: Toll, b: Toll) -> Bool {
+  require lead.village < named.size
+  claim every tolls: List<Toll> {
+    if result and could_be(tolls, named, []) and has_one_unknown(named, lead) {
+      arrive_alike(tolls, lead, a, b)
+    }
+  }
+
+  (with_a, with_b) = (suppose(named, lead.village, a), suppose(named, lead.village, b))
+  every load in 0..=cart_capacity {
+    expected_arrival(with_a, lead.route, load) == expected_arrival(with_b, lead.route, load)
+  }
+}
+
+fn suppose(named: [Toll?], village: Village, suspect: Toll) -> List<Toll?> {
+  var beliefs: List<Toll?> = copy named
+  beliefs[village] = suspect
+  beliefs
+}
