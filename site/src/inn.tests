@@ -1,5 +1,5 @@
 import test_tabs { css, open_tab }
-import ./player { name_toll, text_of }
+import ./player { name_the_vale, name_toll, sell_through, text_of }
 
 with test_tabs
 
@@ -39,4 +39,14 @@ test "the innkeeper tells of the village that's asked about, and of no other" {
     tab.click(css("[role=tab]", text: village))
     expect text_of(tab, ".gossip") == ""
   }
+}
+
+test "a question that's left open doesn't cost the next year's Sharp eye" {
+  (tab, other) = (open_tab("/"), open_tab("/"))
+  for label in ["Ask at the inn", "Tell me", "Ask at the inn"] { tab.click(label) }
+  name_the_vale(other)
+  sell_through(other, ["Bramley", "Clove"])
+  other.click("Play again with new tolls")
+  tab.click("Tell me")
+  expect text_of(other, ".season") == "Summer, year 2" and text_of(other, ".gossip") == ""
 }
