@@ -10,14 +10,15 @@ action ask(village: Village) {
   skip if running
 
   name = session.country.name(village)
-  detail = if session.game.notes[village].gossip is :nothing {
+  (year_number, heard) = (session.game.year_number(), session.game.notes[village].gossip)
+  detail = if heard is :nothing {
     "You’ll hear which kind of toll {name} takes, and give up this year’s Sharp eye rosette."
   } else {
     "This time you’ll hear exactly what {name} takes."
   }
 
   if await dialog.confirm("Ask at the inn?", detail: detail, accept: "Tell me") {
-    session.ask_at_inn(village)
+    session.ask_at_inn(village, year_number, heard)
   }
 }
 

@@ -1,7 +1,7 @@
 // The map that's open, and the game on it. Every move is made on the newest saved game.
 import storage
 import ./atlas { Region }
-import ./game { Game }
+import ./game { Game, Gossip }
 import ./progress { Progress }
 import ./roads { Route, Village }
 import ./toll { Load, Toll }
@@ -33,7 +33,12 @@ pub fn propose(village: Village, toll: Toll) -> Bool { play(it => it.propose(vil
 
 pub fn send_harvest(route: Route) -> Bool { play(it => it.send_harvest(route)) }
 
-pub fn ask_at_inn(village: Village) { play(it => it.ask_at_inn(village)) }
+// The player agreed to ask in this year, having heard this much. Another window may have moved on.
+pub fn ask_at_inn(village: Village, year_number: Int, heard: Gossip) {
+  play(it => {
+    if it.year_number() == year_number and it.notes[village].gossip == heard { it.ask_at_inn(village) }
+  })
+}
 
 pub fn start_next_year() {
   here = @region
