@@ -36,7 +36,9 @@ pub fn send_harvest(route: Route) -> Bool { play(it => it.send_harvest(route)) }
 // The player agreed to ask in this year, having heard this much. Another window may have moved on.
 pub fn ask_at_inn(village: Village, year_number: Int, heard: Gossip) {
   play(it => {
-    if it.year_number() == year_number and it.notes[village].gossip == heard { it.ask_at_inn(village) }
+    if it.year_number() == year_number and it.notes[village].gossip == heard {
+      it.ask_at_inn(village)
+    }
   })
 }
 

@@ -1,5 +1,5 @@
 import test_tabs { css, open_tab, wait }
-import ./player { go_through, name_the_vale, name_toll, send, text_of }
+import ./player { go_through, name_the_vale, name_toll, pencil, send, text_of }
 
 with test_tabs
 
@@ -12,6 +12,13 @@ test "a reload keeps the map, the ledger and the named tolls" {
   tab.reload()
   expect text_of(tab, ".news") == "You sent 4 by Alder, and 0 arrived."
   expect text_of(tab, ".sign") == "9 flat | toll? | toll? | toll?"
+}
+
+test "a reload keeps a pencilled toll" {
+  tab = open_tab("/")
+  pencil(tab, "Ashby", "A flat fee", [("Fee", "7")])
+  tab.reload()
+  expect text_of(tab, ".sign") == "7 flat? | toll? | toll?" and tab.value("Fee") == "7"
 }
 
 test "a reload doesn't call the harvest back" {
