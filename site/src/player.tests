@@ -35,23 +35,27 @@ pub fn name_the_vale(tab: BrowserTab) {
   name_toll(tab, "Clove", "So many per batch", [("Batch", "12")])
 }
 
+pub fn pencil_toll(tab: BrowserTab, name: Str, toll: Toll) {
+  match toll {
+    :share(parts, rounding) =>
+      pencil(tab, name, "A share", [("Share", "{parts}"), ("Rounding", rounding.name)])
+    :per_batch(fee, batch, counting) => pencil(tab, name, "So many per batch", [
+      ("Fee", "{fee}"),
+      ("Batch", "{batch}"),
+      ("Batches counted", counting.name),
+    ])
+    :above(limit) => pencil(tab, name, "All above a limit", [("Limit", "{limit}")])
+    :flat(fee) => pencil(tab, name, "A flat fee", [("Fee", "{fee}")])
+    :leftovers(sack) => pencil(tab, name, "The leftovers", [("Sack", "{sack}")])
+    :heavy(fee, limit) =>
+      pencil(tab, name, "A heavy-load fee", [("Fee", "{fee}"), ("Limit", "{limit}")])
+  }
+}
+
 pub fn name_all(tab: BrowserTab, country: Country, tolls: [Toll]) {
   for village, toll in tolls {
-    name = country.name(village)
-    match toll {
-      :share(parts, rounding) =>
-        name_toll(tab, name, "A share", [("Share", "{parts}"), ("Rounding", rounding.name)])
-      :per_batch(fee, batch, counting) => name_toll(tab, name, "So many per batch", [
-        ("Fee", "{fee}"),
-        ("Batch", "{batch}"),
-        ("Batches counted", counting.name),
-      ])
-      :above(limit) => name_toll(tab, name, "All above a limit", [("Limit", "{limit}")])
-      :flat(fee) => name_toll(tab, name, "A flat fee", [("Fee", "{fee}")])
-      :leftovers(sack) => name_toll(tab, name, "The leftovers", [("Sack", "{sack}")])
-      :heavy(fee, limit) =>
-        name_toll(tab, name, "A heavy-load fee", [("Fee", "{fee}"), ("Limit", "{limit}")])
-    }
+    pencil_toll(tab, country.name(village), toll)
+    tab.click("Name this toll")
   }
 }
 
