@@ -1,4 +1,6 @@
 // What the player has laid out but not yet acted on.
+import json { Json }
+import storage
 import ./atlas { Region }
 import ./draft { Draft }
 import ./game { Stage }
@@ -7,18 +9,19 @@ import ./session
 import ./steering { steer }
 import ./toll { Toll }
 
-data Desk {
-  stops: Route = [],
-  out_of_reach: Village? = none,
-  village: Village = 0,
-  drafts: Map<Village, Draft> = Map(),
-}
+data Desk { stops: Route = [], out_of_reach: Village? = none, village: Village = 0 }
 
 // Each stage of each game has its own desk, so that nothing carries over to where it doesn't fit.
 var desks = Map<(Region, Int, Stage), Desk>()
 
 live occasion = (session.region, session.game.year_number(), session.stage)
 live desk: Desk = @desks.get(@occasion) else Desk {}
+
+// One year's pencilled tolls. They're saved apart from the games, and every window shares them.
+data Sheet { year_number: Int, drafts: Map<Village, Draft> = Map() }
+Sheet is Json
+
+live sheets = storage.slot("onion-road-pencil", Map<Region, Sheet>())
 
 pub live stops = @desk.stops
 pub live has_route = is_route(session.open_roads, @stops)
@@ -36,10 +39,25 @@ fn belief(village: Village) -> Toll? {
   if session.game.notes[village].named is some(toll) { toll } else { draft_for(village).toll() }
 }
 
-pub fn draft_for(village: Village) -> Draft { @desk.drafts.get(village) else Draft {} }
+fn sheet_for(all: Map<Region, Sheet>, region: Region, year_number: Int) -> Sheet {
+  if all.get(region) is some(sheet) and sheet.year_number == year_number {
+    sheet
+  } else {
+    Sheet { year_number }
+  }
+}
+
+pub fn draft_for(village: Village) -> Draft {
+  sheet_for(@sheets.value, session.region, session.game.year_number()).drafts.get(village)
+    else Draft {}
+}
 
 pub fn pencil(village: Village, draft: Draft) {
-  @desks.get_or_insert(@occasion, Desk {}).drafts[village] = draft
+  (region, year_number) = (session.region, session.game.year_number())
+  @sheets.change(it => {
+    it[region] = sheet_for(it, region, year_number)
+    it[region].drafts[village] = draft
+  })
 }
 
 pub fn turn_to(village: Village) { @desks[@occasion] = Desk { ..@desk, village } }

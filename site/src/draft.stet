@@ -1,4 +1,5 @@
 // A toll as it stands in the form, where it may be half filled in.
+import json { Json }
 import ./toll { Batch, Counting, Fee, Kind, Limit, Parts, Rounding, Toll }
 
 pub data Draft {
@@ -10,6 +11,8 @@ pub data Draft {
   batch: Batch? = 5,
   limit: Limit? = 30,
 }
+
+pub Draft is Json
 
 pub fn Draft.toll(self) -> Toll? {
   match try @kind {

@@ -66,6 +66,13 @@ view Proposal(village: Village) {
   live note = session.game.notes[village]
   live is_refused = @draft.toll() is some(toll) and @note.has_refused(toll)
 
+  // Another window may pencil in the same village.
+  task follow_other_windows {
+    restart on desk.draft_for(village)
+
+    @draft = desk.draft_for(village)
+  }
+
   fn propose() {
     toll = @draft.toll() else return
     if session.propose(village, toll) {
