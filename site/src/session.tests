@@ -1,5 +1,5 @@
 import test_tabs { css, open_tab, wait }
-import ./player { go_through, name_the_vale, name_toll, pencil, send, text_of }
+import ./player { go_through, name_the_vale, name_toll, pencil, sell_through, send, text_of }
 
 with test_tabs
 
@@ -68,4 +68,17 @@ test "a saved trial that the tolls contradict starts its map afresh, and the oth
   expect text_of(tab, ".ledger header p") == "0 trial loads · par 21"
   tab.click("Leek Fen")
   expect tab.is_visible("1 of 4 named")
+}
+
+test "a wrongly named toll in one map's save doesn't cost another map its rosettes" {
+  tab = open_tab("/")
+  name_the_vale(tab)
+  sell_through(tab, ["Bramley", "Clove"])
+  tab.click("Leek Fen")
+  name_toll(tab, "Alder", "A flat fee", [("Fee", "9")])
+
+  good = tab.stored(:local, "onion-road") else panic("the games were saved")
+  tab.store(:local, "onion-road", good.replace(`"named":{"flat":9}`, `"named":{"flat":8}`))
+  tab.reload()
+  expect tab.count(css(".pips .won")) == 3 and tab.is_visible("0 of 4 named")
 }
