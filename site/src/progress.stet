@@ -12,6 +12,8 @@ pub data Progress {
 
 Progress is Json
 
+pub fn read_save(text: Str) -> Progress? { json.try_decode<Progress>(text) }
+
 // A saved game that doesn't fit its map, or its own tolls, gives way to a new one.
 pub fn Progress.game(self, region: Region) -> Game {
   claim result.region == region and is_possible(result)

@@ -75,3 +75,28 @@ test "a save with a toll that's wrongly named can't be read at all" {
   edited = json.encode(progress).replace(`"named":{"above":50}`, `"named":{"above":55}`)
   expect json.try_decode<Progress>(edited) is none
 }
+
+test "whichever word or number of one map's game is damaged, the rest of the save is kept" {
+  var progress = Progress { last_region: :fen }
+  progress.past_records[:vale] = 3
+  _ = progress.play(:fen, game => game.send_trial([0], 60))
+  progress.play(:vale, game => {
+    _ = game.send_trial([0], 60)
+    _ = game.propose(0, :share(4, :down))
+    sell_by_gossip(edit game, [1, 2])
+  })
+
+  expect progress.play(:moor, game => game.propose(0, :leftovers(9)))
+  saved = json.encode(progress)
+  expect read_save(saved) == progress
+
+  region = each(progress.games.keys())
+  game = json.encode(progress.games[region])
+  for at, byte in game.bytes {
+    if byte is not ('a'..='z' | '0'..='9') { continue }
+    damaged = "{game[..at]}{if byte.is_digit() { "99" } else { "x" }}{game[at + 1..]}"
+    found = read_save(saved.replace(game, damaged))
+    expect found?.past_records == progress.past_records and found?.last_region == Region.fen
+    for other, kept in progress.games { expect other == region or found?.game(other) == kept }
+  }
+}

@@ -2,11 +2,11 @@
 import storage
 import ./atlas { Region }
 import ./game { Game, Gossip }
-import ./progress { Progress }
+import ./progress { Progress, read_save }
 import ./roads { Route, Village }
 import ./toll { Load, Toll }
 
-live saved = storage.slot("onion-road", Progress {})
+live saved = storage.slot("onion-road", Progress {}, from_text: read_save)
 
 // Two windows can have different maps open, so this only starts from what's saved.
 pub var region: Region = @saved.value.last_region
