@@ -12,7 +12,16 @@ pub data Progress {
 
 Progress is Json
 
-pub fn read_save(text: Str) -> Progress? { json.try_decode<Progress>(text) }
+// A save whose games have yet to be read.
+data Unopened { games: Map<Region, json.RawJson> = Map(), rest: json.Unknown }
+Unopened is Json
+
+// A game that can't be read is left out, so that it doesn't take the others with it.
+pub fn read_save(text: Str) -> Progress? {
+  var save = try json.try_decode<Unopened>(text)
+  save.games.retain((_, game) => json.try_decode<Game>(game.text()) is not none)
+  json.try_decode<Progress>(json.encode(save))
+}
 
 // A saved game that doesn't fit its map, or its own tolls, gives way to a new one.
 pub fn Progress.game(self, region: Region) -> Game {

@@ -29,9 +29,9 @@ test "starting the next year twice starts only one" {
 // The save reads back as it was, and after the edit the vale starts afresh.
 fn expect_edit_is_caught(progress: Progress, truth: Str, lie: Str) {
   saved = json.encode(progress)
-  expect json.try_decode<Progress>(saved)?.game(:vale) == progress.games[:vale]
+  expect read_save(saved)?.game(:vale) == progress.games[:vale]
   expect saved.contains(truth)
-  expect json.try_decode<Progress>(saved.replace(truth, lie))?.game(:vale) == Game(:vale)
+  expect read_save(saved.replace(truth, lie))?.game(:vale) == Game(:vale)
 }
 
 test "a save's trials, refusals and gossip are held to its tolls" {
@@ -69,11 +69,10 @@ test "a better year raises a map's record, and the next year doesn't take it awa
   expect progress.record(:vale) == 2
 }
 
-test "a save with a toll that's wrongly named can't be read at all" {
+test "a saved game with a toll that's wrongly named is refused" {
   var progress = Progress {}
   expect progress.play(:vale, game => game.propose(1, :above(50)))
-  edited = json.encode(progress).replace(`"named":{"above":50}`, `"named":{"above":55}`)
-  expect json.try_decode<Progress>(edited) is none
+  expect_edit_is_caught(progress, `"named":{"above":50}`, `"named":{"above":55}`)
 }
 
 test "whichever word or number of one map's game is damaged, the rest of the save is kept" {

@@ -81,4 +81,8 @@ test "a wrongly named toll in one map's save doesn't cost another map its rosett
   tab.store(:local, "onion-road", good.replace(`"named":{"flat":9}`, `"named":{"flat":8}`))
   tab.reload()
   expect tab.count(css(".pips .won")) == 3 and tab.is_visible("0 of 4 named")
+
+  // What couldn't be read is set aside when the next move is saved.
+  tab.click("Name this toll")
+  expect tab.stored(:local, "onion-road.replaced")?.contains(`"named":{"flat":8}`) == true
 }
