@@ -14,6 +14,43 @@ pub fn Region.country(self) -> read Country { countries[Int(self)] }
 
 pub fn Region.next(self) -> Region? { Region.all.get(Int(self) + 1) }
 
+// These are the true tolls, so package.stet keeps them from the views.
+pub fn Region.first_year(self) -> Year {
+  match self {
+    :vale => Year {
+      number: 1,
+      tolls: [:share(3, :down), :above(50), :per_batch(1, 12, :full)],
+      harvest: 72,
+    }
+    :fen => Year {
+      number: 1,
+      tolls: [:flat(9), :per_batch(2, 20, :started), :share(10, :up), :leftovers(15)],
+      harvest: 99,
+    }
+    :downs => Year {
+      number: 1,
+      tolls: [:per_batch(3, 20, :full), :share(5, :nearest), :flat(6), :heavy(24, 90), :above(75)],
+      harvest: 110,
+    }
+    :moor => Year {
+      number: 1,
+      tolls: [
+        :leftovers(9), :per_batch(1, 15, :started), :share(7, :up), :heavy(20, 100),
+        :per_batch(3, 12, :started), :share(8, :nearest),
+      ],
+      harvest: 116,
+    }
+    :marches => Year {
+      number: 1,
+      tolls: [
+        :share(6, :up), :per_batch(2, 15, :full), :leftovers(7), :heavy(22, 80), :above(85),
+        :per_batch(3, 25, :started), :share(4, :nearest),
+      ],
+      harvest: 120,
+    }
+  }
+}
+
 // On every map, the villages' names begin with these letters.
 const a = Place.village(0)
 const b = Place.village(1)
@@ -42,11 +79,6 @@ fn vale() -> Country {
       high(c, :market, 12), low(a, :market, -105), low(b, :market, 105),
     ],
     river: [Point(520, -20), Point(420, 150), Point(520, 330), Point(450, 500), Point(540, 620)],
-    first_year: Year {
-      number: 1,
-      tolls: [:share(3, :down), :above(50), :per_batch(1, 12, :full)],
-      harvest: 72,
-    },
   }
 }
 
@@ -65,11 +97,6 @@ fn fen() -> Country {
       low(a, :market, -90), low(:farm, d, 95),
     ],
     river: [Point(440, -20), Point(540, 150), Point(430, 320), Point(550, 480), Point(490, 620)],
-    first_year: Year {
-      number: 1,
-      tolls: [:flat(9), :per_batch(2, 20, :started), :share(10, :up), :leftovers(15)],
-      harvest: 99,
-    },
   }
 }
 
@@ -88,11 +115,6 @@ fn downs() -> Country {
       high(e, :market, -10), low(b, :market, 110),
     ],
     river: [Point(430, -20), Point(580, 170), Point(540, 340), Point(380, 470), Point(420, 620)],
-    first_year: Year {
-      number: 1,
-      tolls: [:per_batch(3, 20, :full), :share(5, :nearest), :flat(6), :heavy(24, 90), :above(75)],
-      harvest: 110,
-    },
   }
 }
 
@@ -121,14 +143,6 @@ fn moor() -> Country {
       low(:farm, e, -115),
     ],
     river: [Point(500, -20), Point(560, 130), Point(670, 280), Point(550, 430), Point(620, 620)],
-    first_year: Year {
-      number: 1,
-      tolls: [
-        :leftovers(9), :per_batch(1, 15, :started), :share(7, :up), :heavy(20, 100),
-        :per_batch(3, 12, :started), :share(8, :nearest),
-      ],
-      harvest: 116,
-    },
   }
 }
 
@@ -161,13 +175,5 @@ fn marches() -> Country {
       low(b, :market, 112),
     ],
     river: [Point(690, -20), Point(640, 160), Point(420, 290), Point(390, 450), Point(330, 620)],
-    first_year: Year {
-      number: 1,
-      tolls: [
-        :share(6, :up), :per_batch(2, 15, :full), :leftovers(7), :heavy(22, 80), :above(85),
-        :per_batch(3, 25, :started), :share(4, :nearest),
-      ],
-      harvest: 120,
-    },
   }
 }

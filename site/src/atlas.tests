@@ -11,16 +11,18 @@ fn has_round_limit(toll: Toll) -> Bool {
 }
 
 test "every first year is a good puzzle" {
-  country = each(Region.all).country()
-  expect country.first_year.tolls.size == country.sites.size
-  expect country.first_year.tolls.all(has_round_limit)
-  expect is_good_puzzle(country.roads(), country.first_year)
+  region = each(Region.all)
+  country = region.country()
+  expect region.first_year().tolls.size == country.sites.size
+  expect region.first_year().tolls.all(has_round_limit)
+  expect is_good_puzzle(country.roads(), region.first_year())
 }
 
 test "every map has later years, which differ from one to the next" {
   set_time_limit(120s)
-  country = each(Region.all).country()
-  var last = country.first_year
+  region = each(Region.all)
+  country = region.country()
+  var last = region.first_year()
   for number in 2..12 {
     year = draw_year(country.roads(), country.sites.size, number)
     expect year.number == number and year.tolls.size == country.sites.size

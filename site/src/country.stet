@@ -1,7 +1,6 @@
 // One map: its places, the roads between them, and where they're drawn.
 import ./geometry { Curve, Point }
 import ./roads { Place, Road, Village }
-import ./year { Year }
 
 pub data Site { name: Text, at: Point }
 
@@ -16,7 +15,6 @@ pub data Country {
   tracks: List<Track>,
   // The river runs from the top of the map to the bottom, bending toward each point on its way.
   river: List<Point>,
-  first_year: Year,
 }
 
 pub fn Country.roads(self) -> List<Road> { @tracks.map(track => track.road) }

@@ -15,7 +15,7 @@ test "a harvest through all seven villages shows each one's own toll, as worked 
   tab = open_tab("/")
   tab.click("Garlic Marches")
   marches = Region.marches.country()
-  name_all(tab, marches, marches.first_year.tolls)
+  name_all(tab, marches, Region.marches.first_year().tolls)
   sell_through(tab, ["Arden", "Corve", "Bailey", "Eyton", "Garth", "Dore", "Frith"])
   expect tab.texts(css(".chosen li > span")) == [
     "Arden a sixth of the load, rounded up",
@@ -116,19 +116,21 @@ fn play_year(tab: BrowserTab, country: Country, year: Year) {
 
 test "every map's harvest shows every deduction, in its first year and in the next" {
   set_time_limit(120s)
-  country = each(Region.all).country()
+  region = each(Region.all)
+  country = region.country()
   tab = open_tab("/")
   tab.set_frame_rate(4)
   tab.click(country.title)
-  play_year(tab, country, country.first_year)
+  play_year(tab, country, region.first_year())
   tab.click("Play again with new tolls")
   play_year(tab, country, draw_year(country.roads(), country.sites.size, 2))
 }
 
 test "every map's trials show what the true tolls leave, and fit those tolls once they're named" {
   set_time_limit(120s)
-  country = each(Region.all).country()
-  tolls = country.first_year.tolls
+  region = each(Region.all)
+  country = region.country()
+  tolls = region.first_year().tolls
   tab = open_tab("/")
   tab.click(country.title)
 

@@ -55,7 +55,7 @@ Gossip is Json
 Note is Json
 pub Game is Json
 
-pub fn Game.new(region: Region) -> Game { begin(region, region.country().first_year) }
+pub fn Game.new(region: Region) -> Game { begin(region, region.first_year()) }
 
 pub fn Game.next_year(self) -> Game {
   claim if is_possible(self) { is_possible(result) }
