@@ -38,6 +38,14 @@ pub fn entries(trials: [Trial], beliefs: [Toll?]) -> List<Entry> {
       and (entry.expected_loss == entry.lost) == (expected_arrival(beliefs, route, sent) == arrived)
   }
 
+  // A trial that doesn't fit shows what the beliefs would have lost.
+  claim every i, entry in result {
+    match expected_arrival(beliefs, trials[i].route, trials[i].sent) {
+      some(expected) => entry.expected_loss == entry.sent - expected
+      none => entry.expected_loss is none
+    }
+  }
+
   List.filled_by(trials.size, i => {
     Trial { route, sent, arrived } = trials[i]
     expected_loss = expected_arrival(beliefs, route, sent).map(expected => sent - expected)
@@ -47,6 +55,13 @@ pub fn entries(trials: [Trial], beliefs: [Toll?]) -> List<Entry> {
 
 // What the beliefs would lose on this route from each load, starting at a load of 0.
 pub fn expected_losses(beliefs: [Toll?], route: [Village]) -> List<Int>? {
+  claim (result is none) == (expected_arrival(beliefs, route, 0) is none)
+  claim if result is some(losses) {
+    losses.size == cart_capacity + 1 and every load: Load {
+      expected_arrival(beliefs, route, load) == load - losses[load]
+    }
+  }
+
   var losses = List<Int>()
   for load in 0..=cart_capacity {
     losses.push(load - (try expected_arrival(beliefs, route, load)))

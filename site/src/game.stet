@@ -131,7 +131,7 @@ pub fn Game.is_named(self, village: Village) -> Bool { @notes[village].named is 
 // The toll in the village's own words, which stays secret until it has been named.
 pub fn Game.official_toll(self, village: Village) -> Toll? {
   require village < @notes.size
-  claim if @notes[village].named is none { result is none }
+  claim if @notes[village].named is none { result is none } else { result == @year.tolls[village] }
 
   if @is_named(village) { @year.tolls[village] } else { none }
 }
@@ -208,6 +208,10 @@ pub fn Note.has_refused(self, toll: Toll) -> Bool { @refused.any(other => other.
 pub fn Game.ask_at_inn(edit self, village: Village) {
   require village < @notes.size
   claim @is_named(village) or @notes[village].gossip is not :nothing
+  claim if not @is_named(village) {
+    (@notes[village].gossip is :everything(_)) == (old @notes[village].gossip is not :nothing)
+  }
+
   claim @notes[village] == Note { ..old @notes[village], gossip: @notes[village].gossip }
   claim every other, note in old @notes { other == village or @notes[other] == note }
   claim identical(self, Game { ..old self, notes: @notes })

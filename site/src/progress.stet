@@ -47,6 +47,7 @@ pub fn Progress.play<R: Owned>(edit self, region: Region, move: fn(edit Game) ->
 // The most rosettes that any one year on this map has won.
 pub fn Progress.record(self, region: Region) -> Int {
   claim result >= (@past_records.get(region) else 0) and result >= rosette.won(@game(region)).size
+  claim result == (@past_records.get(region) else 0) or result == rosette.won(@game(region)).size
 
   max(@past_records.get(region) else 0, rosette.won(@game(region)).size)
 }
@@ -55,6 +56,8 @@ pub fn Progress.record(self, region: Region) -> Int {
 pub fn Progress.start_next_year(edit self, region: Region) {
   claim if old @game(region).stage() == :sold {
     @past_records.get(region) == old @record(region)
+      and @games.get(region) is some(next)
+      and next.year_number() == old @game(region).year_number() + 1
   } else {
     identical(self, old self)
   }
