@@ -25,20 +25,19 @@ pub view Ledger() {
       <h2>"Ledger"</h2>
       <p>"{@entries.size.with_noun("trial load", "trial loads")} · par {par(session.game)}"</p>
     </header>
-    <data_table.Table
-      table={@table}
-      label="Trial loads"
-      empty="Each trial load will be written down here."
-      cards={false}
-    >
-      view cell(entry, field) {
-        match field {
-          "route" => <RouteButton number={entry.number}/>
-          "check" => <Check entry={entry}/>
-          else => "{@table.cell_text(entry, field)}"
+    if @entries.is_empty() {
+      <p class="blank muted">"Each trial load will be written down here."</p>
+    } else {
+      <data_table.Table table={@table} label="Trial loads" cards={false}>
+        view cell(entry, field) {
+          match field {
+            "route" => <RouteButton number={entry.number}/>
+            "check" => <Check entry={entry}/>
+            else => "{@table.cell_text(entry, field)}"
+          }
         }
-      }
-    </data_table.Table>
+      </data_table.Table>
+    }
     if @entries.size > 10 { <data_table.Footer table={@table}/> }
   </section>
 }

@@ -36,3 +36,9 @@ test "pressing Enter twice sends one load, and a change on the way doesn't alter
   wait(5s)
   expect rows(tab) == ["1, Bramley, 60, 50, 10, –"]
 }
+
+test "the empty ledger is just its heading and one line" {
+  tab = open_tab("/")
+  expect text_of(tab, ".ledger > p") == "Each trial load will be written down here."
+  expect tab.bounding_box(css(".ledger")).height < 100.0
+}
