@@ -5,7 +5,7 @@ import ./atlas { Region }
 import ./clues { Lead }
 import ./haul { Deduction, all_arrivals, arrival, best_route, deductions }
 import ./roads { Road, Route, Village, all_routes, high_roads, is_route }
-import ./suggestion { suggest }
+import ./suggestion { is_eligible, suggest }
 import ./toll { Kind, Load, Toll }
 import ./year { Year, draw_year, is_good_puzzle }
 
@@ -228,6 +228,15 @@ pub fn Game.lead(self) -> Lead? {
     is_route(@open_roads(), lead.route)
       and lead.route.has(lead.village)
       and every stop in lead.route { @is_named(stop) == (stop != lead.village) }
+  }
+
+  // It's the shortest that's eligible, and it's none only if no route is.
+  spec named = @notes.map(note => note.named)
+  claim if result is some(lead) { is_eligible(@open_roads(), named, @trials, lead) }
+  claim every other: Lead {
+    if is_eligible(@open_roads(), named, @trials, other) {
+      result is some(lead) and lead.route.size <= other.route.size
+    }
   }
 
   suggest(@open_roads(), @notes.map(note => note.named), @trials)

@@ -4,7 +4,7 @@ import ./clues { Lead, arrive_alike, is_telling, shortest_first }
 import ./evidence { expected_arrival }
 import ./game { Trial }
 import ./haul { left_after }
-import ./roads { Road, Village, is_route }
+import ./roads { Road, Route, Village, is_route }
 import ./suspects { all_tolls }
 import ./toll { Load, Toll, cart_capacity }
 
@@ -27,23 +27,92 @@ pub spec fn has_one_unknown(named: [Toll?], lead: Lead) -> Bool {
   }
 }
 
+// What would arrive if the village took this toll. It's none if another toll is unknown.
+spec fn supposed(named: [Toll?], village: Village, toll: Toll, route: Route, load: Load) -> Load? {
+  require village < named.size
+
+  expected_arrival(named.with_item_at(village, toll), route, load)
+}
+
+spec fn is_suspect(named: [Toll?], trials: [Trial], village: Village, toll: Toll) -> Bool {
+  village < named.size and every trial in trials {
+    expected = supposed(named, village, toll, trial.route, trial.sent)
+    expected is none or expected == trial.arrived
+  }
+}
+
+spec fn can_tell_apart(named: [Toll?], lead: Lead, a: Toll, b: Toll) -> Bool {
+  lead.village < named.size and any load: Load {
+    supposed(named, lead.village, a, lead.route, load)
+      != supposed(named, lead.village, b, lead.route, load)
+  }
+}
+
+// Whether the trials have settled the lead's toll, or some load on its route could tell more.
+spec fn is_promising(named: [Toll?], trials: [Trial], lead: Lead) -> Bool {
+  is_settled = every a: Toll {
+    every b: Toll {
+      if is_suspect(named, trials, lead.village, a) and is_suspect(named, trials, lead.village, b) {
+        a.matches(b)
+      }
+    }
+  }
+
+  is_settled or any a: Toll {
+    any b: Toll {
+      is_suspect(named, trials, lead.village, a)
+        and is_suspect(named, trials, lead.village, b)
+        and can_tell_apart(named, lead, a, b)
+    }
+  }
+}
+
+pub spec fn is_eligible(roads: [Road], named: [Toll?], trials: [Trial], lead: Lead) -> Bool {
+  is_route(roads, lead.route) and has_one_unknown(named, lead) and is_promising(named, trials, lead)
+}
+
 // The shortest route that has just one unknown toll, and that isn't a dead end.
 pub fn suggest(roads: [Road], named: [Toll?], trials: [Trial]) -> Lead? {
   claim if result is some(lead) { is_route(roads, lead.route) and has_one_unknown(named, lead) }
+  claim if result is some(lead) { is_eligible(roads, named, trials, lead) }
+  claim every other: Lead {
+    if is_eligible(roads, named, trials, other) {
+      result is some(lead) and lead.route.size <= other.route.size
+    }
+  }
 
-  // There's always a suggestion while some route could settle a toll.
+  // While some route could settle a toll, there's always a suggestion, and it's no longer.
   claim every tolls: List<Toll> {
     every other: Lead {
       if could_be(tolls, named, trials)
           and is_route(roads, other.route)
           and has_one_unknown(named, other)
           and is_telling(tolls, other) {
-        result is not none
+        result is some(lead) and lead.route.size <= other.route.size
       }
     }
   }
 
-  for route in shortest_first(roads) {
+  routes = shortest_first(roads)
+  for at, route in routes {
+    // No route that's eligible, or that could settle a toll, has been passed over.
+    invariant every other: Lead {
+      if is_eligible(roads, named, trials, other) {
+        routes.has(other.route) and not routes[..at].has(other.route)
+      }
+    }
+
+    invariant every tolls: List<Toll> {
+      every other: Lead {
+        if could_be(tolls, named, trials)
+            and is_route(roads, other.route)
+            and has_one_unknown(named, other)
+            and is_telling(tolls, other) {
+          routes.has(other.route) and not routes[..at].has(other.route)
+        }
+      }
+    }
+
     village = route.first_where(stop => named[stop] is none) else continue
     if route.any(stop => named[stop] is none and stop != village) { continue }
     lead = Lead { village, route: copy route }
@@ -56,6 +125,7 @@ pub fn suggest(roads: [Road], named: [Toll?], trials: [Trial]) -> Lead? {
 // Whether the trials leave the toll in doubt, and no load on this route could lessen that.
 fn is_dead_end(named: [Toll?], trials: [Trial], lead: Lead) -> Bool {
   require lead.village < named.size
+  claim result == not is_promising(named, trials, lead)
   claim every tolls: List<Toll> {
     if result and could_be(tolls, named, trials) and has_one_unknown(named, lead) {
       not is_telling(tolls, lead)
@@ -65,6 +135,15 @@ fn is_dead_end(named: [Toll?], trials: [Trial], lead: Lead) -> Bool {
   suspects = all_tolls().filter(suspect => fits_trials(named, trials, lead.village, suspect))
   first = suspects.first() else panic("the true toll fits every trial")
   if not suspects.all(other => look_alike(named, lead, first, other)) { return false }
+
+  prove every toll: Toll {
+    suspects.has(toll) == is_suspect(named, trials, lead.village, toll)
+  }
+
+  prove every toll in suspects { not can_tell_apart(named, lead, first, toll) }
+  prove every a in suspects {
+    every b in suspects { not can_tell_apart(named, lead, a, b) }
+  }
 
   // The true toll is among the suspects, so each of them could pass for it.
   prove every tolls: List<Toll> {
@@ -88,6 +167,7 @@ fn is_dead_end(named: [Toll?], trials: [Trial], lead: Lead) -> Bool {
 // A trial that met another unknown toll rules nothing out.
 fn fits_trials(named: [Toll?], trials: [Trial], village: Village, suspect: Toll) -> Bool {
   require village < named.size
+  claim result == is_suspect(named, trials, village, suspect)
   claim every tolls: List<Toll> {
     if could_be(tolls, named, trials) and suspect == tolls[village] { result }
   }
@@ -102,6 +182,7 @@ fn fits_trials(named: [Toll?], trials: [Trial], village: Village, suspect: Toll)
 // Whether every load on the route would arrive the same, whichever of the two was the toll.
 fn look_alike(named: [Toll?], lead: Lead, a: Toll, b: Toll) -> Bool {
   require lead.village < named.size
+  claim result == not can_tell_apart(named, lead, a, b)
   claim every tolls: List<Toll> {
     if result and could_be(tolls, named, []) and has_one_unknown(named, lead) {
       arrive_alike(tolls, lead, a, b)
