@@ -322,7 +322,7 @@ pub fn Game.outcome(self) -> Outcome? {
 
   chosen = try @harvest_route
   roads = @open_roads()
-  best = try best_route(roads, @year.tolls, @year.harvest)
+  best = try best_route(all_routes(roads), @year.tolls, @year.harvest)
   Outcome {
     chosen: receipt(@year, chosen),
     best: receipt(@year, best),

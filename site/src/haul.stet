@@ -1,5 +1,5 @@
 // What becomes of a load on its way to market. Throughout, `tolls` has one toll for each village.
-import ./roads { Road, Route, Village, all_routes, is_route }
+import ./roads { Road, Route, Village, all_routes }
 import ./toll { Load, Toll }
 
 // What happened at one village's gate.
@@ -60,14 +60,14 @@ pub fn all_arrivals(roads: [Road], tolls: [Toll], load: Load) -> List<Load> {
   arrivals
 }
 
-// The route on which the most onions arrive. It's none only if there's no way to the market.
-pub fn best_route(roads: [Road], tolls: [Toll], load: Load) -> Route? {
-  claim if result is some(best) { is_route(roads, best) }
-  claim every other: Route {
-    if is_route(roads, other) {
-      result is some(best) and arrival(tolls, other, load) <= arrival(tolls, best, load)
-    }
+// The route on which the most onions arrive, and of those, one with the fewest stops.
+pub fn best_route(routes: [Route], tolls: [Toll], load: Load) -> Route? {
+  claim if result is some(best) { routes.has(best) }
+  claim every other in routes {
+    result is some(best)
+      and arrival(tolls, other, load) <= arrival(tolls, best, load)
+      and (arrival(tolls, other, load) < arrival(tolls, best, load) or best.size <= other.size)
   }
 
-  all_routes(roads).max_by(route => arrival(tolls, route, load))
+  routes.max_by(route => (arrival(tolls, route, load), -route.size))
 }

@@ -20,7 +20,7 @@ test "the best route may pay a small toll, to slip under a large one" {
     Road { from: :village(3), to: :village(2) },
     Road { from: :village(2), to: :market },
   ]
-  expect best_route(roads, tolls, 65) == some([3, 2])
-  expect best_route(roads, tolls, 66) == some([2])
-  expect best_route(roads[..3], tolls, 66) is none
+  expect best_route(all_routes(roads), tolls, 65) == some([3, 2])
+  expect best_route(all_routes(roads), tolls, 66) == some([2])
+  expect best_route(all_routes(roads[..3]), tolls, 66) is none
 }
