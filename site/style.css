@@ -11,6 +11,7 @@
   --ink: #3b2a1e;
   --faded-ink: #6f5b46;
   --onion: #8f2f57;
+  --second-cart: #1d3f73;
   --right: #2f6b35;
   --best-route: #4fae7b;
   --wrong: #b3341c;
@@ -37,6 +38,13 @@
 .village-4 { --village: #7550a3 }
 .village-5 { --village: #b53f7a }
 .village-6 { --village: #535f6e }
+
+/* These swatches match the routes' lines on the map. */
+.swatch { display: inline-block; flex: none; width: 26px; margin-right: 8px; vertical-align: middle }
+.swatch.cart-0 { border-top: 4px dashed var(--onion) }
+.swatch.cart-1 { border-top: 5px dotted var(--second-cart) }
+.best .swatch.cart-0 { border-top: 8px solid var(--best-route) }
+.best .swatch.cart-1 { border-top: 3px solid var(--right) }
 
 .panel {
   --background: var(--paper);

@@ -49,7 +49,7 @@ view Board() {
     <section class="panel" id="roadside" tabindex="-1"><RoadMap/><Yard/></section>
     <div class="column">
       if journey.showing is some(showing) {
-        <OnTheRoad paid={showing.paid}/>
+        <OnTheRoad showing={showing}/>
       } else if session.outcome is some(outcome) {
         <Verdict outcome={outcome}/>
       } else if session.stage == :planning {

@@ -2,9 +2,11 @@
 import test_tabs { BrowserTab, becomes_true, css, open_tab }
 import ./atlas { Region }
 import ./country { Country }
+import ./geometry { Curve }
 import ./haul { arrival }
+import ./plan { Trip, best_plan }
 import ./player { go_through, name_all, sell_through, send, text_of }
-import ./roads { Route, all_routes, high_roads }
+import ./roads { all_routes, high_roads }
 import ./toll { Load }
 import ./wording { onions, sentence, sign }
 import ./year { Year, draw_year }
@@ -38,44 +40,57 @@ test "a harvest through all seven villages shows each one's own toll, as worked 
 }
 
 // The two lines that each stop should have in a list of deductions.
-fn account(country: Country, year: Year, route: Route) -> List<Text> {
-  var lines = List<Text>(), load = year.harvest
-  for village in route {
-    taken = year.tolls[village].cut(load)
-    lines.push("{country.name(village)} {sentence(year.tolls[village])}")
-    lines.push("{load} − {taken} = {load - taken}")
-    load -= taken
+fn account(country: Country, year: Year, plan: [Trip]) -> List<Text> {
+  var lines = List<Text>()
+  for trip in plan {
+    var load = trip.load
+    for village in trip.route {
+      taken = year.tolls[village].cut(load)
+      lines.push("{country.name(village)} {sentence(year.tolls[village])}")
+      lines.push("{load} − {taken} = {load - taken}")
+      load -= taken
+    }
   }
 
   lines
 }
 
-// Follows a journey that has just set out, from gate to gate and on to the market.
-fn watch(tab: BrowserTab, country: Country, year: Year, route: Route) {
-  lines = account(country, year, route)
-  var load = year.harvest
-  for i, village in route {
-    expect becomes_true(4s, () => tab.count(css(".sum")) > i)
-    expect tab.texts(css(".deductions li > span")) == lines[..2 * (i + 1)]
+// Follows a plan that has just set out, cart by cart, from gate to gate and on to the market.
+fn watch(tab: BrowserTab, country: Country, year: Year, plan: [Trip]) {
+  lines = account(country, year, plan)
+  var gates = 0
+  for cart, trip in plan {
+    label = if plan.size == 1 { "" } else if cart == 0 { "First cart: " } else { "Second cart: " }
+    var load = trip.load
+    for village in trip.route {
+      gates += 1
+      expect becomes_true(6s, () => tab.count(css(".sum")) >= gates)
+      expect tab.texts(css(".deductions li > span")) == lines[..2 * gates]
 
-    taken = year.tolls[village].cut(load)
-    expect text_of(tab, ".news")
-      == "{country.name(village)} takes {taken} of {load}, leaving {load - taken}."
-    expect tab.count(css(".gone.village-{village}")) == taken
-    expect tab.count(css(".cut")) == i + 1
-    load -= taken
+      taken = year.tolls[village].cut(load)
+      expect text_of(tab, ".news")
+        == "{label}{country.name(village)} takes {taken} of {load}, leaving {load - taken}."
+      expect tab.count(css(".gone.village-{village}")) == taken
+      expect tab.count(css(".cut")) == gates
+      load -= taken
+    }
+
+    expect tab.count(css(".crate .bulb")) == trip.load
   }
 
-  expect tab.count(css(".crate .bulb")) == year.harvest
   expect becomes_true(4s, () => tab.count(css(".verdict")) == 1)
 }
 
-// The map has one line of this class for each road of the route, and no others.
-fn expect_drawn(tab: BrowserTab, class: Str, country: Country, route: Route) {
-  points = [country.farm] + route.map(village => country.sites[village].at) + [country.market]
-  expect tab.count(css(class)) == points.size - 1
-  for i in 1..points.size {
-    expect tab.count(css("{class}[d^='M {points[i - 1].svg()}'][d$='{points[i].svg()}']")) == 1
+// The map has one line of this class for each road of each cart's route, and no others.
+fn expect_drawn(tab: BrowserTab, class: Str, country: Country, plan: [Trip]) {
+  expect tab.count(css(class)) == plan.sum(trip => trip.route.size + 1)
+  for cart, trip in plan {
+    points = [country.farm] + trip.route.map(stop => country.sites[stop].at) + [country.market]
+    for i in 1..points.size {
+      road = Curve.bent(points[i - 1], points[i], 0).beside(if cart == 0 { 0.0 } else { 13.0 })
+      line = "{class}.cart-{cart}[d^='M {road.start.svg()}'][d$='{road.end.svg()}']"
+      expect tab.count(css(line)) == 1
+    }
   }
 }
 
@@ -92,25 +107,29 @@ fn play_year(tab: BrowserTab, country: Country, year: Year) {
   // The harvest takes the longest route that isn't the best.
   ranked = all_routes(high_roads(country.roads()))
     .sorted_by(route => -arrival(year.tolls, route, year.harvest))
-  best = ranked[0]
-  chosen = ranked[1..].max_by(route => route.size) else panic("every map offers a choice")
-  go_through(tab, chosen.map(village => country.name(village)))
+  route = ranked[1..].max_by(it => it.size) else panic("every map offers a choice")
+  chosen = [Trip { load: year.harvest, route }]
+  go_through(tab, route.map(village => country.name(village)))
   tab.click("Send the harvest")
   watch(tab, country, year, chosen)
 
-  sold = arrival(year.tolls, chosen, year.harvest)
-  better = ranked.count(route => arrival(year.tolls, route, year.harvest) > sold)
-  shortfall = arrival(year.tolls, best, year.harvest) - sold
+  sold = arrival(year.tolls, route, year.harvest)
+  better = ranked.count(other => arrival(year.tolls, other, year.harvest) > sold)
+  margin = arrival(year.tolls, ranked[0], year.harvest) - sold
+  best = best_plan(high_roads(country.roads()), year.tolls, year.harvest) else panic("no plan")
+  most = best.sum(trip => arrival(year.tolls, trip.route, trip.load))
   expect text_of(tab, ".score") == "{sold} of {year.harvest} reached the market"
   expect text_of(tab, ".standing")
-    == "{better} of the {ranked.size} open routes would have beaten yours, the best by {onions(shortfall)}."
+    == "That’s {onions(most - sold)} short of the best plan, which brings {most}."
+  expect text_of(tab, ".ranking")
+    == "{better} of the {ranked.size} open routes would have brought more of this load, the best by {onions(margin)}."
   expect tab.texts(css(".chosen li > span")) == account(country, year, chosen)
   expect tab.texts(css(".best li > span")) == account(country, year, best)
   expect text_of(tab, ".news").starts_with("You sold {onions(sold)},")
   expect_drawn(tab, ".leg", country, chosen)
   expect_drawn(tab, ".best-leg", country, best)
 
-  tab.click("Watch the best route")
+  tab.click("Watch the best plan")
   watch(tab, country, year, best)
 }
 

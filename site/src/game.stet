@@ -3,7 +3,11 @@
 import json { Json }
 import ./atlas { Region }
 import ./clues { Lead }
-import ./haul { Deduction, all_arrivals, arrival, best_route, deductions }
+import ./haul { all_arrivals, arrival }
+import ./plan {
+  Plan, Receipt, Trip, are_complete, best_plan, brought, comes_no_later, is_plan, plan_of, receipts,
+  sold,
+}
 import ./roads { Road, Route, Village, all_routes, high_roads, is_route }
 import ./suggestion { is_eligible, suggest }
 import ./toll { Kind, Load, Toll }
@@ -259,83 +263,91 @@ pub fn Game.send_harvest(edit self, route: Route) -> Bool {
   true
 }
 
-// The harvest's way along one route, under the true tolls.
-pub data Receipt { route: Route, steps: List<Deduction>, arrived: Load }
-
-// A receipt has a step for each stop, and accounts for every onion.
-spec fn is_complete(receipt: Receipt, year: Year) -> Bool {
-  Receipt { route, steps, arrived } = receipt
-  steps.size == route.size
-    and steps.sum(step => step.taken) + arrived == year.harvest
-    and every i, step in steps {
-      step.village == route[i]
-        and step.brought == (if i == 0 { year.harvest } else { steps[i - 1].left })
-        and step.village < year.tolls.size
-        and step.taken == year.tolls[step.village].cut(step.brought)
-        and step.left == step.brought - step.taken
-    }
-}
+// It's none until the harvest has gone.
+pub fn Game.sent_plan(self) -> Plan? { [Trip { load: @year.harvest, route: try @harvest_route }] }
 
 pub data Outcome {
-  chosen: Receipt,
-  best: Receipt,
-  // What would have arrived by each of the open routes.
-  arrivals: List<Load>,
+  chosen: List<Receipt>,
+  best: List<Receipt>,
+  // For each chosen cart, what would have arrived of its load by each of the open routes.
+  arrivals: List<List<Load>>,
 }
 
-pub fn Outcome.is_perfect(self) -> Bool { @chosen.arrived == @best.arrived }
+pub fn Outcome.shortfall(self) -> Int { sold(@best) - sold(@chosen) }
+
+// How many open routes would have brought more of this cart's load.
+pub fn Outcome.better_routes(self, cart: Size) -> Int {
+  @arrivals[cart].count(arrived => arrived > @chosen[cart].arrived)
+}
+
+pub fn Outcome.has_best_routes(self) -> Bool {
+  every cart in 0..@chosen.size { @better_routes(cart) == 0 }
+}
 
 // It's none until the harvest has gone.
 pub fn Game.outcome(self) -> Outcome? {
-  claim if @harvest_route is some(route) and is_route(@open_roads(), route) { result is not none }
+  spec roads = @open_roads()
+  spec tolls = @year.tolls
+  spec harvest = @year.harvest
+  claim if @sent_plan() is some(plan) and is_plan(roads, harvest, plan) { result is not none }
+
+  // The player can watch every deduction, of both plans.
   claim if result is some(outcome) {
-    @harvest_route == outcome.chosen.route
-      and is_route(@open_roads(), outcome.best.route)
-      and outcome.chosen.arrived == arrival(@year.tolls, outcome.chosen.route, @year.harvest)
-      and outcome.best.arrived == arrival(@year.tolls, outcome.best.route, @year.harvest)
+    @sent_plan() is some(plan)
+      and are_complete(outcome.chosen, tolls, plan)
+      and is_plan(roads, harvest, plan_of(outcome.best))
+      and are_complete(outcome.best, tolls, plan_of(outcome.best))
   }
 
-  // The player can watch every deduction, on both routes.
+  // Every onion of the harvest leaves in one cart, and is either taken or reaches the market.
   claim if result is some(outcome) {
-    is_complete(outcome.chosen, @year) and is_complete(outcome.best, @year)
+    is_all_there(outcome.chosen, harvest) and is_all_there(outcome.best, harvest)
   }
 
-  // The harvest is ranked among all the open routes, with each counted once.
+  // Each cart is ranked among all the open routes, with each counted once.
   claim if result is some(outcome) {
-    routes = all_routes(@open_roads())
-    outcome.arrivals.size == routes.size and every i, route in routes {
-      outcome.arrivals[i] == arrival(@year.tolls, route, @year.harvest)
+    routes = all_routes(roads)
+    outcome.arrivals.size == outcome.chosen.size and every cart, receipt in outcome.chosen {
+      outcome.arrivals[cart].size == routes.size and every i, route in routes {
+        outcome.arrivals[cart][i] == arrival(tolls, route, receipt.trip.load)
+      }
     }
   }
 
   // The player is told that no route does better just when that's so.
-  claim if result is some(outcome) and is_route(@open_roads(), outcome.chosen.route) {
-    outcome.is_perfect() == every arrived in outcome.arrivals { arrived <= outcome.chosen.arrived }
-  }
-
-  // Nobody is shown a "best" route that another would have beaten.
-  claim every other: Route {
-    if result is some(outcome) and is_route(@open_roads(), other) {
-      arrival(@year.tolls, other, @year.harvest) <= outcome.best.arrived
+  claim if result is some(outcome) {
+    outcome.has_best_routes() == every cart in outcome.chosen {
+      every other: Route {
+        if is_route(roads, other) { arrival(tolls, other, cart.trip.load) <= cart.arrived }
+      }
     }
   }
 
-  chosen = try @harvest_route
-  roads = @open_roads()
-  best = try best_route(all_routes(roads), @year.tolls, @year.harvest)
+  // Nobody is shown a "best" plan that another would have beaten, or that should give way on a tie.
+  claim every other: Plan {
+    if result is some(outcome) and is_plan(roads, harvest, other) {
+      brought(tolls, other) <= sold(outcome.best)
+        and (brought(tolls, other) < sold(outcome.best)
+          or comes_no_later(plan_of(outcome.best), other))
+    }
+  }
+
+  // The shortfall is what the best plan would have added.
+  claim if result is some(outcome) and @sent_plan() is some(plan) {
+    outcome.shortfall() == brought(tolls, plan_of(outcome.best)) - brought(tolls, plan)
+  }
+
+  chosen = try @sent_plan()
+  open = @open_roads()
+  best = try best_plan(open, @year.tolls, @year.harvest)
   Outcome {
-    chosen: receipt(@year, chosen),
-    best: receipt(@year, best),
-    arrivals: all_arrivals(roads, @year.tolls, @year.harvest),
+    chosen: receipts(@year.tolls, chosen),
+    best: receipts(@year.tolls, best),
+    arrivals: chosen.map(trip => all_arrivals(open, @year.tolls, trip.load)),
   }
 }
 
-fn receipt(year: Year, route: Route) -> Receipt {
-  claim is_complete(result, year)
-
-  Receipt {
-    route,
-    steps: deductions(year.tolls, route, year.harvest),
-    arrived: arrival(year.tolls, route, year.harvest),
-  }
+spec fn is_all_there(carts: [Receipt], harvest: Load) -> Bool {
+  carts.sum(cart => cart.trip.load) == harvest
+    and carts.sum(cart => cart.steps.sum(step => step.taken)) + sold(carts) == harvest
 }

@@ -48,9 +48,10 @@ test "the harvest waits for the tolls, keeps off the marsh, and goes once" {
   expect not game.send_harvest([1, 2])
 
   outcome = game.outcome() else panic("the harvest has gone")
-  expect (outcome.chosen.arrived, outcome.best.arrived) == (44, 46)
-  expect outcome.best.route == [1, 2]
-  expect outcome.arrivals.sorted() == [32, 44, 44, 46]
+  expect (sold(outcome.chosen), sold(outcome.best), outcome.shortfall()) == (44, 67, 23)
+  expect plan_of(outcome.best)
+    == [Trip { load: 50, route: [1, 2] }, Trip { load: 22, route: [1, 2] }]
+  expect outcome.arrivals[0].sorted() == [32, 44, 44, 46] and outcome.better_routes(0) == 1
 }
 
 test "the next year starts from nothing" {

@@ -11,6 +11,8 @@ pub fn Point.toward(self, other: Point, part: F64) -> Point {
   Point(@x + (other.x - @x) * part, @y + (other.y - @y) * part)
 }
 
+fn Point.moved(self, x: F64, y: F64) -> Point { Point(@x + x, @y + y) }
+
 pub fn Point.distance(self, other: Point) -> F64 { (other.x - @x).hypot(other.y - @y) }
 
 // The point as it's written in an SVG path or transform.
@@ -33,6 +35,14 @@ pub fn Curve.at(self, part: F64) -> Point {
 
 pub fn Curve.reversed(self) -> Curve { Curve { start: @end, control: @control, end: @start } }
 
+// The same way, in a lane that's this far to the right.
+pub fn Curve.beside(self, gap: F64) -> Curve {
+  pull = gap / @start.distance(@end)
+  (x, y) = ((@start.y - @end.y) * pull, (@end.x - @start.x) * pull)
+  Curve { start: @start.moved(x, y), control: @control.moved(x, y), end: @end.moved(x, y) }
+}
+
 pub fn Curve.svg(self) -> Text { "M {@start.svg()} Q {@control.svg()} {@end.svg()}" }
 
 expect Curve.bent(Point(0, 0), Point(100, 0), 20).at(0.5) == Point(50, 20)
+expect Curve.bent(Point(0, 0), Point(100, 0), 20).beside(5).at(0.5) == Point(50, 25)

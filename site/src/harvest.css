@@ -8,6 +8,9 @@ li { margin: 0; padding: 6px 0; border-top: 1px dotted var(--rule) }
 .sum { font-variant-numeric: tabular-nums; white-space: nowrap }
 .taken { color: var(--wrong) }
 
+.cart-heading { margin: 6px 0 2px }
+.cart-heading b { font-weight: bold }
+
 .crate { display: block; width: min(100%, 340px); margin: 8px auto 12px; border-radius: 10px; background: var(--parchment) }
 .gone { --skin: var(--village); scale: 0.68; opacity: 0.8; animation: shrink 1s }
 

@@ -1,8 +1,10 @@
-// The panels for planning the harvest's route, and for watching it pay each toll.
+// The panels for planning the harvest, and for watching it pay each toll.
 import ./buildings { Onion }
 import ./haul { Deduction }
+import ./journey { Showing }
 import ./roads { Village }
 import ./session
+import ./toll { Load }
 import ./village_name { VillageName }
 import ./wording
 
@@ -23,16 +25,31 @@ pub view HarvestPlan() {
         <li><VillageName village={village}/>" takes {named_toll(village)}."</li>
       }
     </ul>
-    <Crate steps={[]}/>
+    <Crate count={session.game.harvest()} steps={[]}/>
   </section>
 }
 
-pub view OnTheRoad(paid: [Deduction]) {
+pub view OnTheRoad(showing: Showing) {
   <section class="panel padded">
     <header><h2>"On the road"</h2><p>"{wording.onions(session.game.harvest())} set out"</p></header>
-    <Crate steps={paid}/>
-    <Deductions steps={paid}/>
+    for cart, paid in showing.paid key cart {
+      load = showing.plan[cart].load
+      <CartHeading cart={cart} cart_count={showing.plan.size} load={load}/>
+      if cart == showing.cart() { <Crate count={load} steps={paid}/> }
+      <Deductions steps={paid}/>
+    }
   </section>
+}
+
+// A sample of the line that marks this cart's route on the map.
+pub view Swatch(cart: Size) { <span class="swatch cart-{cart}"></span> }
+
+pub view CartHeading(cart: Size, cart_count: Size, load: Load?) {
+  <p class="cart-heading">
+    <Swatch cart={cart}/>
+    <b>{wording.cart_name(cart, cart_count)}</b>
+    if load is some(count) { " with {wording.onions(count)}" }
+  </p>
 }
 
 pub view Deductions(steps: [Deduction]) {
@@ -50,17 +67,15 @@ pub view Deductions(steps: [Deduction]) {
   </ol>
 }
 
-// Every onion of the harvest, a dozen to a row. The villages take theirs from the end.
-view Crate(steps: [Deduction]) {
-  live count = session.game.harvest()
-
+// Every onion of a load, a dozen to a row. The villages take theirs from the end.
+view Crate(count: Load, steps: [Deduction]) {
   <svg
     class="crate"
-    viewBox="0 0 252 {@count.ceil_div(12) * 20 + 12}"
+    viewBox="0 0 252 {count.ceil_div(12) * 20 + 12}"
     role="img"
     aria-label="The harvest"
   >
-    for i in 0..@count {
+    for i in 0..count {
       taker = steps.first_where(step => step.left <= i)
       <g transform="translate({16 + i % 12 * 20} {19 + i / 12 * 20})">
         if taker is some(step) {

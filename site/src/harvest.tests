@@ -1,5 +1,7 @@
 import test_tabs { css, open_tab, wait }
-import ./player { go_through, name_the_vale, sell_through, send, text_of }
+import ./atlas { Region }
+import ./player { go_through, name_all, name_the_vale, sell_through, send, text_of }
+import ./year { draw_year }
 
 with test_tabs
 
@@ -23,7 +25,7 @@ test "naming the last toll floods the marsh, and ends the trials" {
   expect tab.is_disabled("Send the harvest")
 }
 
-test "the harvest shows each deduction in turn, and is then compared with the best route" {
+test "the harvest shows each deduction in turn, and is then compared with the best plan" {
   tab = open_tab("/")
   name_the_vale(tab)
   go_through(tab, ["Bramley", "Ashby", "Clove"])
@@ -40,31 +42,52 @@ test "the harvest shows each deduction in turn, and is then compared with the be
 
   wait(6s)
   expect text_of(tab, ".score") == "32 of 72 reached the market"
-  expect text_of(tab, ".standing")
-    == "3 of the 4 open routes would have beaten yours, the best by 14 onions."
+  expect text_of(tab, ".standing") == "That’s 35 onions short of the best plan, which brings 67."
+  expect text_of(tab, ".ranking")
+    == "3 of the 4 open routes would have brought more of this load, the best by 14 onions."
   expect text_of(tab, ".news").starts_with("You sold 32 onions,")
   expect text_of(tab, ".cut") == "−22 | −16 | −2"
   expect text_of(tab, ".chosen .sum") == "72 − 22 = 50 | 50 − 16 = 34 | 34 − 2 = 32"
-  expect text_of(tab, ".best .village-name") == "Bramley | Clove"
-  expect text_of(tab, ".best .sum") == "72 − 22 = 50 | 50 − 4 = 46"
-  expect (tab.count(css(".leg")), tab.count(css(".best-leg"))) == (4, 3)
+  expect text_of(tab, ".best .village-name") == "Bramley | Clove | Bramley | Clove"
+  expect text_of(tab, ".best .sum") == "50 − 0 = 50 | 50 − 4 = 46 | 22 − 0 = 22 | 22 − 1 = 21"
+  expect (tab.count(css(".leg")), tab.count(css(".best-leg"))) == (4, 6)
 }
 
-test "the best route is praised" {
+test "the best route for one cart is still 21 short of the best plan" {
   tab = open_tab("/")
   name_the_vale(tab)
   sell_through(tab, ["Bramley", "Clove"])
-  expect tab.is_visible("You know your onions!") and tab.count(css(".best, .best-leg")) == 0
-  expect text_of(tab, ".standing") == "None of the 4 open routes does better."
+  expect tab.is_visible("There was a better way")
+  expect text_of(tab, ".standing") == "That’s 21 onions short of the best plan, which brings 67."
+  expect text_of(tab, ".ranking") == "None of the 4 open routes does better with this load."
+  expect text_of(tab, ".cart-heading")
+    == "One cart with 72 onions | First cart with 50 onions | Second cart with 22 onions"
 }
 
-test "watching the best route, and leaving halfway, doesn't change the result" {
+test "one cart is praised in a year when no two do as well" {
+  tab = open_tab("/")
+  vale = Region.vale.country()
+  name_the_vale(tab)
+  for number in 2..=4 {
+    sell_through(tab, ["Bramley", "Clove"])
+    tab.click("Play again with new tolls")
+    name_all(tab, vale, draw_year(vale.roads(), 3, number).tolls)
+  }
+
+  sell_through(tab, ["Bramley", "Clove"])
+  expect text_of(tab, ".score") == "65 of 83 reached the market"
+  expect tab.is_visible("You know your onions!") and tab.count(css(".best, .best-leg")) == 0
+  expect text_of(tab, ".standing") == "No plan of one or two carts does better."
+  expect text_of(tab, ".ranking") == "None of the 4 open routes does better with this load."
+}
+
+test "watching the best plan, and leaving halfway, doesn't change the result" {
   tab = open_tab("/")
   name_the_vale(tab)
   sell_through(tab, ["Ashby", "Bramley", "Clove"])
-  tab.click("Watch the best route")
+  tab.click("Watch the best plan")
   wait(2s)
-  expect text_of(tab, ".cut") == "−22"
+  expect text_of(tab, ".cut") == "free"
   tab.click("Leek Fen")
   wait(3s)
   expect tab.count(css(".wagon, .cut")) == 0

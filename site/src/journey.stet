@@ -1,8 +1,8 @@
 // The cart while it's on the road.
 import ./atlas { Region }
-import ./game { Receipt }
 import ./geometry { Curve, Point }
 import ./haul { Deduction }
+import ./plan { Plan, Receipt, plan_of }
 import ./roads { Route }
 import ./session
 import ./toll { Load }
@@ -12,8 +12,11 @@ pub data Wagon { at: Point, faces_left: Bool, cargo: Load?, is_rolling: Bool = t
 
 pub var wagon: Wagon? = none
 
-// A harvest's journey that's being played out, with the tolls that it has paid so far.
-pub data Showing { route: Route, paid: List<Deduction> = [] }
+// A plan that's being played out. `paid` has the tolls so far of each cart that has set out.
+pub data Showing { plan: Plan, paid: List<List<Deduction>> }
+
+// The cart that's on the road.
+pub fn Showing.cart(self) -> Size { @paid.size - 1 }
 
 pub var showing: Showing? = none
 
@@ -38,20 +41,26 @@ pub fn send_harvest(route: Route) {
   if session.send_harvest(route) and session.outcome is some(outcome) { watch(outcome.chosen) }
 }
 
-pub action watch(receipt: Receipt) {
+pub action watch(carts: List<Receipt>) {
   restart if running
 
-  @showing = Showing { route: receipt.route }
   Window.scroll_into_view("roadside")
-  legs = session.country.legs(receipt.route)
-  for i, step in receipt.steps {
-    await drive(legs[i], harvest_leg_time, step.brought)
-    if edit @showing is some(showing) { showing.paid.push(step) }
-    @wagon = @wagon.map(wagon => Wagon { ..wagon, cargo: step.left, is_rolling: false })
-    await sleep(gate_time)
+  var paid = List<List<Deduction>>()
+  for cart, receipt in carts {
+    paid.push([])
+    @showing = Showing { plan: plan_of(carts), paid }
+    legs = session.country.legs(receipt.trip.route)
+    for i, step in receipt.steps {
+      await drive(legs[i], harvest_leg_time, step.brought)
+      paid[cart].push(step)
+      @showing = Showing { plan: plan_of(carts), paid }
+      @wagon = @wagon.map(wagon => Wagon { ..wagon, cargo: step.left, is_rolling: false })
+      await sleep(gate_time)
+    }
+
+    await drive(legs[receipt.steps.size], harvest_leg_time, receipt.arrived)
   }
 
-  await drive(legs[receipt.steps.size], harvest_leg_time, receipt.arrived)
   @wagon = none
   @showing = none
 }

@@ -2,6 +2,8 @@
 .map > svg { display: block; width: 100% }
 
 .leg { fill: none; stroke: var(--onion); stroke-width: 6; stroke-linecap: round; stroke-dasharray: 9 11 }
+.leg.cart-1 { stroke: var(--second-cart); stroke-width: 7; stroke-dasharray: 0 10 }
+.leg.waiting { opacity: 0.55 }
 
 .pin {
   position: absolute;
@@ -41,8 +43,13 @@ button.plate:disabled { opacity: 1 }
   width: 1.5em;
   border-radius: 50%;
   background: var(--ink);
+  color: white;
   font: bold 0.8em/1.5 var(--font-sans);
 }
+
+/* The second cart's marks are square, and have their own places. */
+.order.cart-1 { left: auto; right: -0.8em; border-radius: 2px; background: var(--second-cart) }
+.cut.cart-1 { top: calc(-8.5cqw + 1.7em); left: 4.5cqw; border-color: var(--second-cart); border-radius: 2px }
 
 @media (prefers-reduced-motion: no-preference) {
   .leg { animation: march 1.2s linear 4 }
@@ -77,6 +84,7 @@ button.plate:disabled { opacity: 1 }
 }
 
 .best-leg { fill: none; stroke: var(--best-route); stroke-width: 13; stroke-linecap: round }
+.best-leg.cart-1 { stroke: var(--right); stroke-width: 4 }
 
 .cut {
   position: absolute;
@@ -121,3 +129,20 @@ button.plate:disabled { opacity: 1 }
   background: var(--paper);
   font: italic clamp(10px, 1.9cqw, 16px) var(--font-heading);
 }
+
+.legend {
+  position: absolute;
+  top: 0;
+  right: 0;
+  display: flex;
+  gap: 1em;
+  margin: 0;
+  padding: 0.2em 0.9em;
+  border-radius: 0 0 0 10px;
+  background: var(--paper);
+  font: clamp(10px, 1.9cqw, 16px) var(--font-heading);
+  list-style: none;
+}
+
+.legend li { margin: 0 }
+.legend .foremost { font-weight: bold; text-decoration: underline }

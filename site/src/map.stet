@@ -2,7 +2,8 @@
 import ./buildings { Buildings, Onion }
 import ./cart { Cart }
 import ./desk
-import ./geometry { Point, map_height, map_width }
+import ./geometry { Curve, Point, map_height, map_width }
+import ./harvest { Swatch }
 import ./haul { Deduction }
 import ./journey
 import ./landscape { Landscape }
@@ -10,11 +11,22 @@ import ./roads { Route, Village, can_go_on, is_route }
 import ./session
 import ./wording
 
-// The route that's marked: the one being watched, or else the harvest's, or the one being laid.
-live route: Route = journey.showing?.route else session.game.harvest_route else desk.stops
+// The second cart keeps to one side, so that both routes show where they share a road.
+const lane_width = 13.0
 
-// The tolls that have been paid so far on that route.
-live paid: List<Deduction> = journey.showing?.paid else session.outcome?.chosen.steps else []
+// Each cart's route: those being watched, or else the harvest's, or those being laid.
+live routes: List<Route> = if (journey.showing?.plan else session.game.sent_plan()) is some(plan) {
+  plan.map(trip => trip.route)
+} else {
+  [desk.stops]
+}
+
+// The tolls that each cart has paid so far.
+live paid: List<List<Deduction>> =
+  journey.showing?.paid else session.outcome?.chosen.map(cart => cart.steps) else []
+
+// The cart that's being watched, which stands out from the other.
+live foremost: Size? = journey.showing?.cart()
 
 pub view RoadMap() {
   live country = session.country
@@ -31,8 +43,8 @@ pub view RoadMap() {
           <Cart cargo={wagon.cargo} is_rolling={wagon.is_rolling}/>
         </g>
       }
-      if journey.showing is not none {
-        for i, step in @paid key i { <TossedOnions step={step}/> }
+      if journey.showing is some(showing) {
+        for i, step in showing.paid[showing.cart()] key i { <TossedOnions step={step}/> }
       }
     </svg>
     <p class="season">
@@ -43,26 +55,49 @@ pub view RoadMap() {
       <Pin at={site.at}><VillageButton village={village}/><Sign village={village}/></Pin>
     }
     <Pin at={@country.market}><span class="plate">"Market"</span></Pin>
-    for i, step in @paid key i {
-      <Pin at={@country.sites[step.village].at}>
-        <span class="cut" class.nothing={step.taken == 0}>
-          if step.taken == 0 { "free" } else { "−{step.taken}" }
-        </span>
-      </Pin>
+    for cart, steps in @paid key cart {
+      for i, step in steps key i {
+        <Pin at={@country.sites[step.village].at}>
+          <span class="cut cart-{cart}" class.nothing={step.taken == 0}>
+            if step.taken == 0 { "free" } else { "−{step.taken}" }
+          </span>
+        </Pin>
+      }
     }
+    if @routes.size > 1 { <Legend/> }
   </div>
 }
 
+fn lane(cart: Size, route: Route) -> List<Curve> {
+  legs = session.country.legs(route, reaches_market: is_route(session.open_roads, route))
+  legs.map(leg => leg.beside(lane_width * F64(cart)))
+}
+
 view RouteLines() {
-  if session.outcome is some(outcome) and not outcome.is_perfect() and journey.showing is none {
-    for i, leg in session.country.legs(outcome.best.route) key i {
-      <path class="best-leg" d={leg.svg()}/>
+  if session.outcome is some(outcome) and outcome.shortfall() > 0 and journey.showing is none {
+    for cart, receipt in outcome.best key cart {
+      for i, leg in lane(cart, receipt.trip.route) key i {
+        <path class="best-leg cart-{cart}" d={leg.svg()}/>
+      }
     }
   }
-  for i, leg in session.country.legs(@route, reaches_market: is_route(session.open_roads, @route))
-      key i {
-    <path class="leg" d={leg.svg()}/>
+  for cart, route in @routes key cart {
+    is_waiting = @foremost is some(other) and other != cart
+    for i, leg in lane(cart, route) key i {
+      <path class="leg cart-{cart}" class.waiting={is_waiting} d={leg.svg()}/>
+    }
   }
+}
+
+view Legend() {
+  <ul class="legend">
+    for cart in 0..@routes.size {
+      <li class.foremost={@foremost == cart}>
+        <Swatch cart={cart}/>
+        {wording.cart_name(cart, @routes.size)}
+      </li>
+    }
+  </ul>
 }
 
 // Each onion that a village takes flies off the cart, all within a second.
@@ -96,17 +131,25 @@ view Sign(village: Village) {
 
 view VillageButton(village: Village) {
   live name = session.country.name(village)
-  live position = @route.find(village)
+  live is_on_route = if @foremost is some(cart) {
+    @routes[cart].has(village)
+  } else {
+    @routes.any(route => route.has(village))
+  }
 
   <button
     class="plate village-{village}"
     class.beckoning={not desk.has_route and can_go_on(session.open_roads, desk.stops, village)}
     aria-label="Go through {@name}"
-    aria-pressed={@position is not none}
+    aria-pressed={@is_on_route}
     disabled={journey.is_on_road or session.stage == :sold}
     on.click={desk.pick(village)}
   >
-    if @position is some(position) { <span class="order">"{position + 1}"</span> }
+    for cart, route in @routes key cart {
+      if route.find(village) is some(position) {
+        <span class="order cart-{cart}">"{position + 1}"</span>
+      }
+    }
     {@name}
   </button>
 }

@@ -1,6 +1,6 @@
 // How the harvest is shared among the carts, and the search for the best way.
 import json { Json }
-import ./haul { arrival, best_route }
+import ./haul { Deduction, arrival, best_route, deductions }
 import ./roads { Road, Route, all_routes, is_route }
 import ./toll { Load, Toll }
 
@@ -89,3 +89,46 @@ pub fn best_plan(roads: [Road], tolls: [Toll], harvest: Load) -> Plan? {
 fn best_trip(routes: [Route], tolls: [Toll], load: Load) -> Trip? {
   Trip { load, route: try best_route(routes, tolls, load) }
 }
+
+// One cart's way to market.
+pub data Receipt { trip: Trip, steps: List<Deduction>, arrived: Load }
+
+// A receipt has a step for each stop, and accounts for every onion in its cart.
+pub spec fn is_complete(receipt: Receipt, tolls: [Toll], trip: Trip) -> Bool {
+  Receipt { steps, arrived, .. } = receipt
+  receipt.trip == trip
+    and arrived == arrival(tolls, trip.route, trip.load)
+    and steps.size == trip.route.size
+    and steps.sum(step => step.taken) + arrived == trip.load
+    and every i, step in steps {
+      step.village == trip.route[i]
+        and step.brought == (if i == 0 { trip.load } else { steps[i - 1].left })
+        and step.village < tolls.size
+        and step.taken == tolls[step.village].cut(step.brought)
+        and step.left == step.brought - step.taken
+    }
+}
+
+pub fn receipt(tolls: [Toll], trip: Trip) -> Receipt {
+  claim is_complete(result, tolls, trip)
+
+  Receipt {
+    trip,
+    steps: deductions(tolls, trip.route, trip.load),
+    arrived: arrival(tolls, trip.route, trip.load),
+  }
+}
+
+pub spec fn are_complete(receipts: [Receipt], tolls: [Toll], plan: [Trip]) -> Bool {
+  receipts.size == plan.size and every i, trip in plan { is_complete(receipts[i], tolls, trip) }
+}
+
+pub fn receipts(tolls: [Toll], plan: [Trip]) -> List<Receipt> {
+  claim are_complete(result, tolls, plan)
+
+  plan.map(trip => receipt(tolls, trip))
+}
+
+pub fn plan_of(carts: [Receipt]) -> Plan { carts.map(cart => cart.trip) }
+
+pub fn sold(carts: [Receipt]) -> Int { carts.sum(cart => cart.arrived) }

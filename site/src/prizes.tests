@@ -46,7 +46,7 @@ test "a replay stops when another window starts the next year" {
   name_the_vale(tab)
   sell_through(tab, ["Bramley", "Clove"])
   other = open_tab("/")
-  tab.click("Watch your route")
+  tab.click("Watch your plan")
   other.click("Play again with new tolls")
   wait(2s)
   expect tab.count(css(".wagon")) == 0 and tab.is_visible("0 of 3 named")

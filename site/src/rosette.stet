@@ -21,13 +21,13 @@ pub fn won(game: Game) -> List<Rosette> {
     is_sharp = every note in game.notes { note.refused.is_empty() and note.gossip is :nothing }
     result.has(:thrift) == (game.trials.size <= 7 * game.notes.size)
       and result.has(:sharp_eye) == is_sharp
-      and result.has(:best_route) == (outcome.chosen.arrived == outcome.best.arrived)
+      and result.has(:best_route) == outcome.has_best_routes()
   }
 
   outcome = game.outcome() else return []
   Rosette.all.filter(rosette => match rosette {
     :thrift => game.trials.size <= par(game)
     :sharp_eye => mistakes(game) == 0 and not has_gossiped(game)
-    :best_route => outcome.is_perfect()
+    :best_route => outcome.has_best_routes()
   })
 }

@@ -20,6 +20,7 @@ pub proof fn alike_games_read_alike(a: Game, b: Game, village: Village) {
   claim a.official_toll(village) == b.official_toll(village)
   claim a.open_roads() == b.open_roads()
   claim a.lead() == b.lead()
+  claim a.sent_plan() == b.sent_plan()
   claim a.outcome() == b.outcome()
 }
 

@@ -7,9 +7,6 @@
 header { display: flex; align-items: center; justify-content: space-between }
 h3 { margin: 0; font: bold 1.05rem var(--font-heading) }
 
-/* These swatches match the two routes' lines on the map. */
-h3::before { content: ""; display: inline-block; width: 26px; margin-right: 8px; vertical-align: middle }
-.chosen h3::before { border-top: 4px dashed var(--onion) }
-.best h3::before { border-top: 8px solid var(--best-route) }
+.ranking { margin: 0; color: var(--faded-ink); font-size: 0.9em }
 
 .row { justify-content: center; margin-top: 6px }

@@ -1,35 +1,37 @@
-// The end of the year: the player's route beside the best one.
+// The end of the year: the player's plan beside the best one.
 import icons { Icon }
-import ./game { Outcome, Receipt }
-import ./harvest { Deductions }
+import ./game { Outcome }
+import ./harvest { CartHeading, Deductions }
 import ./journey
+import ./plan { Receipt, sold }
 import ./prizes { Rosettes }
 import ./session
 import ./wording
 
 pub view Verdict(outcome: Outcome) {
-  live shortfall = outcome.best.arrived - outcome.chosen.arrived
-  live better = outcome.arrivals.count(arrived => arrived > outcome.chosen.arrived)
+  live shortfall = outcome.shortfall()
 
   <section class="panel padded verdict">
     <h2>
       if @shortfall == 0 { "You know your onions!" } else { "There was a better way" }
     </h2>
     <p class="score">
-      <b>"{outcome.chosen.arrived}"</b>" of {session.game.harvest()} reached the market"
+      <b>"{sold(outcome.chosen)}"</b>" of {session.game.harvest()} reached the market"
     </p>
     <p class="standing">
       if @shortfall == 0 {
-        "None of the {outcome.arrivals.size} open routes does better."
+        "No plan of one or two carts does better."
       } else {
-        "{@better} of the {outcome.arrivals.size} open routes would have beaten yours, "
-        "the best by {wording.onions(@shortfall)}."
+        "That’s {wording.onions(@shortfall)} short of the best plan, "
+        "which brings {sold(outcome.best)}."
       }
     </p>
     <Rosettes/>
-    <Account title="Your route" receipt={outcome.chosen} class="chosen"/>
+    <Account title="Your plan" carts={outcome.chosen} class="chosen">
+      view note(cart) { <Ranking outcome={outcome} cart={cart}/> }
+    </Account>
     if @shortfall > 0 {
-      <Account title="The best route" receipt={outcome.best} class="best"/>
+      <Account title="The best plan" carts={outcome.best} class="best"/>
     }
     <div class="row">
       if session.region.next() is some(next) {
@@ -42,18 +44,36 @@ pub view Verdict(outcome: Outcome) {
   </section>
 }
 
-view Account(title: Str, receipt: Receipt, ...div) {
+view Ranking(outcome: Outcome, cart: Size) {
+  live better = outcome.better_routes(cart)
+  live arrivals = outcome.arrivals[cart]
+
+  <p class="ranking">
+    if @better > 0 and @arrivals.max() is some(most) {
+      "{@better} of the {@arrivals.size} open routes would have brought more of this load, "
+      "the best by {wording.onions(most - outcome.chosen[cart].arrived)}."
+    } else {
+      "None of the {@arrivals.size} open routes does better with this load."
+    }
+  </p>
+}
+
+view Account(title: Str, carts: List<Receipt>, note: view(Size) = view(_) {}, ...div) {
   <div ...>
     <header>
       <h3>{title}</h3>
       <button
         class="ghost small"
         aria-label="Watch {title.lower_ascii()}"
-        on.click={journey.watch(receipt)}
+        on.click={journey.watch(carts)}
       >
         <Icon name={icons.play}/>"Watch"
       </button>
     </header>
-    <Deductions steps={receipt.steps}/>
+    for cart, receipt in carts key cart {
+      <CartHeading cart={cart} cart_count={carts.size} load={receipt.trip.load}/>
+      <Deductions steps={receipt.steps}/>
+      note(cart)
+    }
   </div>
 }

@@ -49,3 +49,9 @@ pub fn sign(toll: Toll) -> Text {
 }
 
 pub fn onions(count: Int) -> Text { count.with_noun("onion", "onions") }
+
+pub table cart_name(cart: Size, cart_count: Size) -> Str {
+  _ | 1 => "One cart"
+  0 | _ => "First cart"
+  _ | _ => "Second cart"
+}

@@ -3,6 +3,7 @@ import icons { Icon }
 import ./cart { Cart }
 import ./desk
 import ./journey
+import ./plan { sold }
 import ./session
 import ./toll { Load, cart_capacity }
 import ./village_name { RouteName, VillageName }
@@ -93,20 +94,23 @@ view HarvestNews() {
     <LoadedCart load={journey.wagon?.cargo else 0}/>
     <p class="news" role="status">
       if journey.showing is some(showing) {
-        if showing.paid.last() is some(step) {
+        if showing.plan.size > 1 { "{wording.cart_name(showing.cart(), showing.plan.size)}: " }
+        if showing.paid[showing.cart()].last() is some(step) {
           <VillageName village={step.village}/>
           " takes {step.taken} of {step.brought}, leaving "
           <strong>"{step.left}"</strong>"."
+        } else if showing.plan.size > 1 {
+          "setting out with {wording.onions(showing.plan[showing.cart()].load)}…"
         } else {
           "The harvest sets out…"
         }
       } else if session.outcome is some(outcome) {
-        "You sold {wording.onions(outcome.chosen.arrived)}, and the donkey has earned a rest."
+        "You sold {wording.onions(sold(outcome.chosen))}, and the donkey has earned a rest."
       }
     </p>
     if journey.showing is some(showing) {
       // This takes the Send button's place, so at first it mustn't hear the end of a double click.
-      <button disabled={showing.paid.is_empty()} on.click={journey.stop()}>
+      <button disabled={showing.paid[0].is_empty()} on.click={journey.stop()}>
         "Skip to the market"
       </button>
     }
