@@ -78,6 +78,8 @@ test "one cart is praised in a year when no two do as well" {
   expect text_of(tab, ".score") == "65 of 83 reached the market"
   expect tab.is_visible("You know your onions!") and tab.count(css(".best, .best-leg")) == 0
   expect text_of(tab, ".standing") == "No plan of one or two carts does better."
+  expect text_of(tab, ".rosettes .won b") == "Thrift | Sharp eye | Best route | Full market"
+  expect tab.is_visible("Shallot Vale (4 of 4 rosettes)")
   expect text_of(tab, ".ranking") == "None of the 4 open routes does better with this load."
 }
 
@@ -91,7 +93,7 @@ test "watching the best plan, and leaving halfway, doesn't change the result" {
   tab.click("Leek Fen")
   wait(3s)
   expect tab.count(css(".wagon, .cut")) == 0
-  tab.click("Shallot Vale (2 of 3 rosettes)")
+  tab.click("Shallot Vale (2 of 4 rosettes)")
   expect text_of(tab, ".cut") == "−24 | free | −4"
   expect text_of(tab, ".score") == "44 of 72 reached the market"
 }

@@ -1,7 +1,7 @@
-.rosettes { display: grid; grid-template-columns: repeat(3, 1fr); margin: 4px 0; padding: 0 }
+.rosettes { display: grid; grid-template-columns: repeat(4, 1fr); margin: 4px 0; padding: 0 }
 
-li { display: grid; justify-items: center; margin: 0 }
-li b { font: bold 1rem var(--font-heading) }
+li { display: grid; align-content: start; justify-items: center; margin: 0; text-align: center }
+li b { font: bold min(1rem, 3.6vw) var(--font-heading) }
 li svg { width: 66px; filter: grayscale(1); opacity: 0.25 }
 li.won svg { filter: none; opacity: 1; animation: pin-on 0.6s cubic-bezier(0.3, 1.6, 0.6, 1) }
 

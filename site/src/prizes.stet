@@ -10,6 +10,7 @@ fn reason(game: Game, prize: Rosette, is_won: Bool) -> Text {
     :sharp_eye if rosette.has_gossiped(game) => "asked at the inn"
     :sharp_eye => rosette.mistakes(game).with_noun("wrong guess", "wrong guesses")
     :best_route => if is_won { "unbeaten" } else { "beaten" }
+    :full_market => if is_won { "best total" } else { "fell short" }
   }
 }
 

@@ -13,7 +13,8 @@ test "thrift is won at par, and lost one trial later" {
   name_the_vale(tab)
   sell_through(tab, ["Bramley", "Clove"])
   expect text_of(tab, ".rosettes .won b") == won
-  expect text_of(tab, ".rosettes small") == "{trials} trials, par 21 | 0 wrong guesses | unbeaten"
+  expect text_of(tab, ".rosettes small")
+    == "{trials} trials, par 21 | 0 wrong guesses | unbeaten | fell short"
 }
 
 test "a wrong guess and a poor route each cost a rosette" {
@@ -22,7 +23,7 @@ test "a wrong guess and a poor route each cost a rosette" {
   name_the_vale(tab)
   sell_through(tab, ["Ashby", "Clove"])
   expect text_of(tab, ".rosettes .won b") == "Thrift"
-  expect text_of(tab, ".rosettes small") == "0 trials, par 21 | 1 wrong guess | beaten"
+  expect text_of(tab, ".rosettes small") == "0 trials, par 21 | 1 wrong guess | beaten | fell short"
   tab.click("On to Leek Fen")
   expect tab.is_visible("0 of 4 named")
 }

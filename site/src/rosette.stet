@@ -1,10 +1,12 @@
-// The three prizes that a year's play can win.
+// The four prizes that a year's play can win.
 import ./game { Game }
+import ./plan { sold }
 
 pub table Rosette | title: Str {
   thrift          | "Thrift"
   sharp_eye       | "Sharp eye"
   best_route      | "Best route"
+  full_market     | "Full market"
 }
 
 // The most trial loads that still win Thrift. It leaves room to be sure, as detective.tests shows.
@@ -22,6 +24,7 @@ pub fn won(game: Game) -> List<Rosette> {
     result.has(:thrift) == (game.trials.size <= 7 * game.notes.size)
       and result.has(:sharp_eye) == is_sharp
       and result.has(:best_route) == outcome.has_best_routes()
+      and result.has(:full_market) == (sold(outcome.chosen) == sold(outcome.best))
   }
 
   outcome = game.outcome() else return []
@@ -29,5 +32,6 @@ pub fn won(game: Game) -> List<Rosette> {
     :thrift => game.trials.size <= par(game)
     :sharp_eye => mistakes(game) == 0 and not has_gossiped(game)
     :best_route => outcome.has_best_routes()
+    :full_market => outcome.shortfall() == 0
   })
 }

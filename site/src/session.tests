@@ -1,4 +1,4 @@
-import test_tabs { css, open_tab, wait }
+import test_tabs { css, open_blank_tab, open_tab, wait }
 import ./player { go_through, name_the_vale, name_toll, pencil, sell_through, send, text_of }
 
 with test_tabs
@@ -85,4 +85,32 @@ test "a wrongly named toll in one map's save doesn't cost another map its rosett
   // What couldn't be read is set aside when the next move is saved.
   tab.click("Name this toll")
   expect tab.stored(:local, "onion-road.replaced")?.contains(`"named":{"flat":8}`) == true
+}
+
+// The page wrote this before there were two carts, with the harvest sent by Bramley and Clove.
+const one_cart_save = `{"last_region":"vale","games":[["vale",{"region":"vale","year":{"number":1,`
+  + `"tolls":[{"share":[3,"down"]},{"above":50},{"per_batch":[1,12,"full"]}],"harvest":72},`
+  + `"notes":[{"named":{"share":[3,"down"]},"refused":[],"gossip":"nothing"},`
+  + `{"named":{"above":50},"refused":[],"gossip":"nothing"},`
+  + `{"named":{"per_batch":[1,12,"full"]},"refused":[],"gossip":"nothing"}],`
+  + `"trials":[],"harvest_route":[1,2]}]],"past_records":[]}`
+
+test "a game that was sold before there were two carts is a plan of one, and keeps its rosettes" {
+  tab = open_blank_tab()
+  tab.store(:local, "onion-road", one_cart_save)
+  tab.visit("/")
+  expect text_of(tab, ".score") == "46 of 72 reached the market"
+  expect text_of(tab, ".standing") == "That’s 21 onions short of the best plan, which brings 67."
+  expect text_of(tab, ".chosen .sum") == "72 − 22 = 50 | 50 − 4 = 46"
+  expect text_of(tab, ".best .sum") == "50 − 0 = 50 | 50 − 4 = 46 | 22 − 0 = 22 | 22 − 1 = 21"
+  expect text_of(tab, ".rosettes .won b") == "Thrift | Sharp eye | Best route"
+  expect tab.is_visible("Shallot Vale (3 of 4 rosettes)")
+}
+
+test "a game that was being planned before there were two carts carries on" {
+  tab = open_blank_tab()
+  tab.store(:local, "onion-road", one_cart_save.replace(`,"harvest_route":[1,2]`, ""))
+  tab.visit("/")
+  sell_through(tab, ["Ashby", "Clove"])
+  expect text_of(tab, ".score") == "44 of 72 reached the market"
 }
