@@ -31,7 +31,9 @@ pub type Game {
   year: Year,
   pub readonly notes: List<Note>,
   pub readonly trials: List<Trial> = [],
+  // The first cart's route. It carries what the second doesn't, so the loads always add up.
   pub readonly harvest_route: Route? = none,
+  second_cart: Trip? = none,
 }
   claim @notes.size == @year.tolls.size
   // A toll that's shown as named never misleads the player, whatever the load.
@@ -40,6 +42,7 @@ pub type Game {
   }
   // The harvest only leaves once every toll has been named.
   claim @harvest_route is none or @notes.all(note => note.named is not none)
+  claim if @second_cart is some(trip) { @harvest_route is not none and trip.load <= @year.harvest }
   // No move changes the tolls or the harvest's size, and none changes anything once it's sold.
   claim every method { @region == old @region and @year == old @year }
   claim every method {
@@ -85,11 +88,12 @@ pub spec fn is_possible(game: Game) -> Bool {
         and trial.arrived == arrival(tolls, trial.route, trial.sent)
     }
     and every village, note in game.notes { is_honest(note, tolls[village]) }
-    and if game.harvest_route is some(route) {
-      is_route(high_roads(country.roads()), route)
-    } else {
-      true
-    }
+    and game.year.harvest >= 1
+    and is_plan_or_none(high_roads(country.roads()), game.year.harvest, game.sent_plan())
+}
+
+fn is_plan_or_none(roads: [Road], harvest: Load, plan: Plan?) -> Bool {
+  if plan is some(carts) { is_plan(roads, harvest, carts) } else { true }
 }
 
 // The innkeeper doesn't lie, and the right toll isn't among those that the page won't propose
@@ -109,8 +113,9 @@ pub fn Game.fits(self, region: Region) -> Bool {
   }
 
   roads = region.country().roads()
-  if @harvest_route is some(route) and not is_route(high_roads(roads), route) { return false }
   @region == region
+    and @year.harvest >= 1
+    and is_plan_or_none(high_roads(roads), @year.harvest, @sent_plan())
     and @notes.size == region.country().sites.size
     and @trials.all(trial => is_route(roads, trial.route) and trial.is_true(@year.tolls))
     and every village in 0..@notes.size { @notes[village].is_true(@year.tolls[village]) }
@@ -247,24 +252,35 @@ pub fn Game.lead(self) -> Lead? {
 }
 
 // There's one harvest a year, so this returns false if it has already gone.
-pub fn Game.send_harvest(edit self, route: Route) -> Bool {
-  claim result == old (@stage() == :planning and is_route(@open_roads(), route))
-  claim @harvest_route == (if result { some(route) } else { old @harvest_route })
+pub fn Game.send_harvest(edit self, plan: Plan) -> Bool {
+  claim result == old (@stage() == :planning and is_plan(@open_roads(), @year.harvest, plan))
+  claim @sent_plan() == (if result { some(plan) } else { old @sent_plan() })
   claim if result { old @harvest_route is none }
-  claim identical(self, Game { ..old self, harvest_route: @harvest_route })
+  claim identical(self, Game {
+    ..old self,
+    harvest_route: @harvest_route,
+    second_cart: @second_cart,
+  })
 
   // The harvest never sets out across the marsh.
-  claim if result {
-    is_route(@region.country().roads().filter(road => not road.is_low), route)
+  claim every trip in plan {
+    if result {
+      is_route(@region.country().roads().filter(road => not road.is_low), trip.route)
+    }
   }
 
-  if @stage() != :planning or not is_route(@open_roads(), route) { return false }
-  @harvest_route = route
+  if @stage() != :planning or not is_plan(@open_roads(), @year.harvest, plan) { return false }
+  @harvest_route = plan[0].route
+  @second_cart = plan.get(1)
   true
 }
 
 // It's none until the harvest has gone.
-pub fn Game.sent_plan(self) -> Plan? { [Trip { load: @year.harvest, route: try @harvest_route }] }
+pub fn Game.sent_plan(self) -> Plan? {
+  route = try @harvest_route
+  second = @second_cart else return [Trip { load: @year.harvest, route }]
+  [Trip { load: @year.harvest - second.load, route }, second]
+}
 
 pub data Outcome {
   chosen: List<Receipt>,

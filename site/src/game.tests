@@ -8,6 +8,12 @@ fn solved_vale() -> Game {
   game
 }
 
+fn one_cart(route: Route) -> Plan { [Trip { load: 72, route }] }
+
+fn two_carts(first: Load, second: Load, route: Route = [1, 2]) -> Plan {
+  [Trip { load: first, route: [1, 2] }, Trip { load: second, route }]
+}
+
 test "a trial tells what arrived, and only runs on a whole route" {
   var game = Game(:vale)
   expect game.send_trial([0, 2], 100)?.arrived == 62
@@ -39,19 +45,40 @@ test "the innkeeper tells the kind, and then the toll" {
 
 test "the harvest waits for the tolls, keeps off the marsh, and goes once" {
   var early = Game(:vale)
-  expect not early.send_harvest([0, 2])
+  expect not early.send_harvest(one_cart([0, 2]))
 
   var game = solved_vale()
   expect game.send_trial([0, 2], 72) is none
-  expect not game.send_harvest([1]) and game.outcome() is none
-  expect game.send_harvest([0, 2])
-  expect not game.send_harvest([1, 2])
+  expect not game.send_harvest(one_cart([1])) and game.outcome() is none
+  expect game.send_harvest(one_cart([0, 2]))
+  expect not game.send_harvest(one_cart([1, 2]))
 
   outcome = game.outcome() else panic("the harvest has gone")
   expect (sold(outcome.chosen), sold(outcome.best), outcome.shortfall()) == (44, 67, 23)
   expect plan_of(outcome.best)
     == [Trip { load: 50, route: [1, 2] }, Trip { load: 22, route: [1, 2] }]
   expect outcome.arrivals[0].sorted() == [32, 44, 44, 46] and outcome.better_routes(0) == 1
+}
+
+test "two carts go together or not at all, and each pays on its own load" {
+  var game = solved_vale()
+  for plan in [
+    two_carts(72, 0),
+    two_carts(0, 72),
+    two_carts(50, 21),
+    two_carts(50, 22, route: [1]),
+  ] {
+    expect not game.send_harvest(plan) and game == solved_vale()
+  }
+
+  plan = two_carts(50, 22, route: [0, 2])
+  expect game.send_harvest(plan) and game.sent_plan() == plan
+  expect not game.send_harvest(two_carts(50, 22))
+
+  outcome = game.outcome() else panic("the harvest has gone")
+  expect outcome.chosen.map(cart => cart.arrived) == [46, 14] and outcome.shortfall() == 7
+  expect (outcome.better_routes(0), outcome.better_routes(1)) == (0, 1)
+  expect not outcome.has_best_routes()
 }
 
 test "the next year starts from nothing" {

@@ -37,8 +37,8 @@ pub action send_trial(route: Route, load: Load) {
 }
 
 // The harvest is settled before it's shown, so leaving halfway can't take the choice back.
-pub fn send_harvest(route: Route) {
-  if session.send_harvest(route) and session.outcome is some(outcome) { watch(outcome.chosen) }
+pub fn send_harvest(plan: Plan) {
+  if session.send_harvest(plan) and session.outcome is some(outcome) { watch(outcome.chosen) }
 }
 
 pub action watch(carts: List<Receipt>) {

@@ -1,15 +1,21 @@
+import ./plan { Plan, Trip }
 import ./roads { Route }
 
 // The innkeeper gives away every toll, so this year can't win Sharp eye.
-fn sell_by_gossip(edit game: Game, route: Route) {
+fn name_by_gossip(edit game: Game) {
   for village in 0..game.notes.size {
     for _ in 0..2 { game.ask_at_inn(village) }
     :everything(toll) = game.notes[village].gossip else panic("the second visit tells all")
     expect game.propose(village, toll)
   }
-
-  expect game.send_harvest(route)
 }
+
+fn sell_by_gossip(edit game: Game, route: Route) {
+  name_by_gossip(edit game)
+  expect game.send_harvest([Trip { load: game.harvest(), route }])
+}
+
+const two_carts: Plan = [Trip { load: 50, route: [1, 2] }, Trip { load: 22, route: [0, 2] }]
 
 test "a worse year doesn't lower a map's record" {
   var progress = Progress {}
@@ -60,6 +66,27 @@ test "a saved harvest can't have crossed the marsh" {
   expect_edit_is_caught(progress, `"harvest_route":[1,2]`, `"harvest_route":[1]`)
 }
 
+test "a saved second cart needs a first, a share of the harvest and an open route" {
+  var progress = Progress {}
+  progress.play(:vale, game => name_by_gossip(edit game))
+  expect progress.play(:vale, game => game.send_harvest(two_carts))
+  (truth, lie) = each(
+    (`"load":22`, `"load":0`),
+    (`"load":22`, `"load":72`),
+    (`"load":22`, `"load":73`),
+    (`"route":[0,2]`, `"route":[0]`),
+    (`"route":[0,2]`, `"route":[9]`),
+    (`"harvest_route":[1,2],`, ""),
+  )
+  expect_edit_is_caught(progress, truth, lie)
+}
+
+test "a saved year with no harvest, which could never be sent, starts afresh" {
+  var progress = Progress {}
+  progress.play(:vale, game => name_by_gossip(edit game))
+  expect_edit_is_caught(progress, `"harvest":72`, `"harvest":0`)
+}
+
 test "a better year raises a map's record, and the next year doesn't take it away" {
   var progress = Progress {}
   progress.past_records[:vale] = 1
@@ -82,7 +109,8 @@ test "whichever word or number of one map's game is damaged, the rest of the sav
   progress.play(:vale, game => {
     _ = game.send_trial([0], 60)
     _ = game.propose(0, :share(4, :down))
-    sell_by_gossip(edit game, [1, 2])
+    name_by_gossip(edit game)
+    expect game.send_harvest(two_carts)
   })
 
   expect progress.play(:moor, game => game.propose(0, :leftovers(9)))

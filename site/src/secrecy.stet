@@ -6,6 +6,7 @@ part of game
 // Whether the games are the same, apart from the tolls that haven't been named.
 fn are_alike(a: Game, b: Game) -> Bool {
   (a.region, a.notes, a.trials, a.harvest_route) == (b.region, b.notes, b.trials, b.harvest_route)
+    and a.second_cart == b.second_cart
     and (a.year.number, a.year.harvest) == (b.year.number, b.year.harvest)
     and every village, note in a.notes {
       note.named is none or a.year.tolls[village] == b.year.tolls[village]
@@ -63,9 +64,9 @@ pub fn inn_tells_of_one_toll(edit a: Game, edit b: Game, village: Village) {
 }
 
 // Nor can anything be learned by trying to send the harvest early.
-pub fn harvest_tells_nothing_early(edit a: Game, edit b: Game, route: Route) -> Bool {
+pub fn harvest_tells_nothing_early(edit a: Game, edit b: Game, plan: Plan) -> Bool {
   require are_alike(a, b)
   claim result and are_alike(a, b)
 
-  a.send_harvest(route) == b.send_harvest(route)
+  a.send_harvest(plan) == b.send_harvest(plan)
 }

@@ -2,6 +2,7 @@
 import storage
 import ./atlas { Region }
 import ./game { Game, Gossip }
+import ./plan { Plan }
 import ./progress { Progress, read_save }
 import ./roads { Route, Village }
 import ./toll { Load, Toll }
@@ -31,7 +32,7 @@ pub fn send_trial(route: Route, load: Load) { _ = play(it => it.send_trial(route
 
 pub fn propose(village: Village, toll: Toll) -> Bool { play(it => it.propose(village, toll)) }
 
-pub fn send_harvest(route: Route) -> Bool { play(it => it.send_harvest(route)) }
+pub fn send_harvest(plan: Plan) -> Bool { play(it => it.send_harvest(plan)) }
 
 // The player agreed to ask in this year, having heard this much. Another window may have moved on.
 pub fn ask_at_inn(village: Village, year_number: Int, heard: Gossip) {

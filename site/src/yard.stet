@@ -3,7 +3,7 @@ import icons { Icon }
 import ./cart { Cart }
 import ./desk
 import ./journey
-import ./plan { sold }
+import ./plan { Trip, sold }
 import ./session
 import ./toll { Load, cart_capacity }
 import ./village_name { RouteName, VillageName }
@@ -82,7 +82,7 @@ view HarvestForm() {
     <button
       class="primary"
       disabled={not desk.has_route}
-      on.click={journey.send_harvest(desk.stops)}
+      on.click={journey.send_harvest([Trip { load: session.game.harvest(), route: desk.stops }])}
     >
       "Send the harvest"
     </button>

@@ -16,7 +16,7 @@ const hat: List<Kind> = Kind.all[..] + [Kind.share, Kind.per_batch]
 pub fn draw_year(roads: [Road], village_count: Size, number: Int) -> Year {
   require village_count <= hat.size
   claim is_good_puzzle(roads, result)
-  claim result.number == number and result.tolls.size == village_count
+  claim result.number == number and result.tolls.size == village_count and result.harvest >= 1
 
   var rng = random.stream(number, village_count)
   for _ in 0..1000 {
