@@ -63,5 +63,8 @@
 .panel h2 { margin: 0; font: bold 1.3rem/1.4 var(--font-heading) }
 .panel > header p { margin: 0; color: var(--faded-ink) }
 
+.news { margin: 0; padding: 8px 12px; border-radius: 8px; background: var(--parchment); text-align: center }
+.news strong { color: var(--onion); font-weight: bold }
+
 .fits { color: var(--right) }
 .misfits { color: var(--wrong) }

@@ -4,18 +4,19 @@ import storage
 import ./atlas { Region }
 import ./draft { Draft }
 import ./game { Stage }
+import ./layout { Layout }
 import ./roads { Route, Village, is_route }
 import ./session
 import ./steering { steer }
 import ./toll { Toll }
 
-data Desk { stops: Route = [], out_of_reach: Village? = none, village: Village = 0 }
+data Desk { layout: Layout, out_of_reach: Village? = none, village: Village = 0 }
 
 // Each stage of each game has its own desk, so that nothing carries over to where it doesn't fit.
 var desks = Map<(Region, Int, Stage), Desk>()
 
 live occasion = (session.region, session.game.year_number(), session.stage)
-live desk: Desk = @desks.get(@occasion) else Desk {}
+live desk: Desk = @desks.get(@occasion) else Desk { layout: Layout(session.game.harvest()) }
 
 // One year's pencilled tolls. They're saved apart from the games, and every window shares them.
 data Sheet { year_number: Int, drafts: Map<Village, Draft> = Map() }
@@ -23,7 +24,12 @@ Sheet is Json
 
 live sheets = storage.slot("onion-road-pencil", Map<Region, Sheet>())
 
-pub live stops = @desk.stops
+// Trials use the first cart's route, and nothing else of this.
+pub live layout = @desk.layout
+pub live plan = @layout.plan(session.open_roads)
+
+// The route that's being laid.
+pub live stops: Route = @layout.stops()
 pub live has_route = is_route(session.open_roads, @stops)
 
 // The village that was last picked, if there was no road to it.
@@ -70,9 +76,23 @@ pub fn pick(village: Village) {
   }
 }
 
+fn rearrange(change: fn(edit Layout)) {
+  var changed = @layout
+  change(edit changed)
+  @desks[@occasion] = Desk { ..@desk, layout: changed, out_of_reach: none }
+}
+
+pub fn add_cart() { rearrange(it => it.add_cart()) }
+
+pub fn remove_cart() { rearrange(it => it.remove_cart()) }
+
+pub fn turn_to_cart(cart: Size) { rearrange(it => it.turn_to(cart)) }
+
+pub fn set_load(cart: Size, typed: Str) { rearrange(it => it.set_load(cart, typed)) }
+
 // The toll book follows the route, to a village on it that has yet to be named.
 pub fn set_route(route: Route) {
-  @desks[@occasion] = Desk { ..@desk, stops: route, out_of_reach: none }
+  rearrange(it => it.set_stops(route))
   unnamed = route.filter(stop => not session.game.is_named(stop))
   if not unnamed.has(@village) and unnamed.first() is some(first) { turn_to(first) }
 }

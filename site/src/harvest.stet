@@ -18,7 +18,7 @@ pub view HarvestPlan() {
     <p class="brief">
       "You’ve lifted "<strong>{wording.onions(session.game.harvest())}</strong>
       ", and the autumn rains have flooded the marsh. You get one journey. "
-      "Which of the open routes brings the most to market?"
+      "Which plan, of one cart or two, brings the most to market?"
     </p>
     <ul class="tolls">
       for village in 0..session.game.notes.size {

@@ -18,15 +18,16 @@ const lane_width = 13.0
 live routes: List<Route> = if (journey.showing?.plan else session.game.sent_plan()) is some(plan) {
   plan.map(trip => trip.route)
 } else {
-  [desk.stops]
+  desk.layout.bays.map(bay => bay.stops)
 }
 
 // The tolls that each cart has paid so far.
 live paid: List<List<Deduction>> =
   journey.showing?.paid else session.outcome?.chosen.map(cart => cart.steps) else []
 
-// The cart that's being watched, which stands out from the other.
-live foremost: Size? = journey.showing?.cart()
+// The cart that's being watched or laid, which stands out from the other.
+live foremost: Size? =
+  if session.stage == :sold { journey.showing?.cart() } else { desk.layout.laying }
 
 pub view RoadMap() {
   live country = session.country
@@ -95,6 +96,7 @@ view Legend() {
       <li class.foremost={@foremost == cart}>
         <Swatch cart={cart}/>
         {wording.cart_name(cart, @routes.size)}
+        if @foremost == cart and session.stage == :planning { " (laying)" }
       </li>
     }
   </ul>

@@ -59,9 +59,23 @@ pub fn name_all(tab: BrowserTab, country: Country, tolls: [Toll]) {
   }
 }
 
-pub fn sell_through(tab: BrowserTab, names: [Str]) {
-  go_through(tab, names)
+pub fn set_first_load(tab: BrowserTab, load: Str) { tab.type("Onions in the first cart", load) }
+
+pub fn lay_two_carts(tab: BrowserTab, first_load: Int, first: [Str], second: [Str]) {
+  tab.click("Add a second cart")
+  set_first_load(tab, "{first_load}")
+  go_through(tab, second)
+  tab.click("Lay the first cart’s route")
+  go_through(tab, first)
+}
+
+pub fn sell(tab: BrowserTab) {
   tab.click("Send the harvest")
   wait(2s)
   tab.click("Skip to the market")
+}
+
+pub fn sell_through(tab: BrowserTab, names: [Str]) {
+  go_through(tab, names)
+  sell(tab)
 }

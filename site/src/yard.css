@@ -10,6 +10,4 @@
 .count { display: flex; align-items: center; gap: 6px }
 .count input { width: 5.2rem; font-size: 1.15rem; font-weight: bold }
 
-.news { margin: 0; padding: 8px 12px; border-radius: 8px; background: var(--parchment); text-align: center }
 .loading .news { flex: 20 1 12rem }
-.news strong { color: var(--onion); font-weight: bold }

@@ -3,7 +3,8 @@ import icons { Icon }
 import ./cart { Cart }
 import ./desk
 import ./journey
-import ./plan { Trip, sold }
+import ./loading { HarvestForm }
+import ./plan { sold }
 import ./session
 import ./toll { Load, cart_capacity }
 import ./village_name { RouteName, VillageName }
@@ -73,22 +74,6 @@ view TrialForm() {
   </p>
 }
 
-view HarvestForm() {
-  <div class="loading">
-    <LoadedCart load={session.game.harvest()}/>
-    <p class="news">
-      "The whole harvest is aboard: "<strong>{wording.onions(session.game.harvest())}</strong>
-    </p>
-    <button
-      class="primary"
-      disabled={not desk.has_route}
-      on.click={journey.send_harvest([Trip { load: session.game.harvest(), route: desk.stops }])}
-    >
-      "Send the harvest"
-    </button>
-  </div>
-}
-
 view HarvestNews() {
   <div class="loading">
     <LoadedCart load={journey.wagon?.cargo else 0}/>
@@ -124,6 +109,7 @@ view LoadedCart(load: Load) {
 view RouteLine() {
   <div class="route-line">
     <p class="route" aria-live="polite">
+      if desk.layout.bays.size > 1 { "{wording.cart_name(desk.layout.laying, 2)}: " }
       if desk.out_of_reach is some(village) {
         "No road leads to {session.country.name(village)} from your route so far."
       } else if desk.stops.is_empty() {

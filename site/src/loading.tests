@@ -1,0 +1,150 @@
+import test_tabs { BrowserTab, css, open_tab, wait }
+import ./atlas { Region }
+import ./player { go_through, lay_two_carts, name_all, sell, set_first_load, text_of }
+
+with test_tabs
+
+fn open_at_harvest(region: Region) -> BrowserTab {
+  tab = open_tab("/")
+  tab.click(region.country().title)
+  name_all(tab, region.country(), region.first_year().tolls)
+  tab
+}
+
+fn loads(tab: BrowserTab) -> Text {
+  "{tab.value("Onions in the first cart")} and {tab.value("Onions in the second cart")}"
+}
+
+// Thrift and Sharp eye are won in all of these games.
+fn harvest_rosettes(tab: BrowserTab) -> Text { tab.texts(css(".rosettes .won b"))[2..].join(" | ") }
+
+test "the second cart takes half the harvest, and needs a route of its own" {
+  tab = open_at_harvest(:vale)
+  expect text_of(tab, ".news") == "The cart needs a route to the market."
+  go_through(tab, ["Bramley", "Clove"])
+  tab.click("Add a second cart")
+  expect loads(tab) == "36 and 36" and text_of(tab, ".way") == "Bramley → Clove | No route yet"
+  for stop in ["Bramley", "Clove"] {
+    expect text_of(tab, ".news") == "The second cart needs a route to the market."
+    expect tab.is_disabled("Send the harvest")
+    go_through(tab, [stop])
+  }
+
+  expect not tab.is_disabled("Send the harvest")
+  tab.click("Lay the first cart’s route")
+  tab.click("Clear route")
+  expect text_of(tab, ".news") == "The first cart needs a route to the market."
+  expect text_of(tab, ".way") == "No route yet | Bramley → Clove"
+}
+
+test "a bad load can't be sent, and a good one gives the other cart the rest" {
+  tab = open_at_harvest(:vale)
+  lay_two_carts(tab, 36, ["Bramley", "Clove"], ["Bramley", "Clove"])
+  for (load, rest) in [("0", "72"), ("72", "0"), ("36.5", ""), ("", ""), ("73", ""), ("-1", "")] {
+    set_first_load(tab, load)
+    expect loads(tab) == "{load} and {rest}" and tab.is_disabled("Send the harvest")
+    expect text_of(tab, ".news") == "Each cart takes from 1 to 71 whole onions."
+  }
+
+  tab.type("Onions in the second cart", "1")
+  expect loads(tab) == "71 and 1"
+  set_first_load(tab, "37")
+  expect loads(tab) == "37 and 35"
+
+  // Sending is final, so Enter in a load doesn't do it.
+  tab.press("enter")
+  sell(tab)
+  expect text_of(tab, ".score") == "67 of 72 reached the market"
+  expect harvest_rosettes(tab) == "Best route | Full market"
+  expect tab.count(css(".best, .best-leg")) == 0
+}
+
+test "taking the second cart away gives the first the whole harvest, and keeps its route" {
+  tab = open_at_harvest(:vale)
+  lay_two_carts(tab, 50, ["Ashby", "Clove"], ["Bramley", "Clove"])
+  set_first_load(tab, "")
+  tab.click("Lay the second cart’s route")
+  tab.click("Remove the second cart")
+  expect text_of(tab, ".route") == "Farm → Ashby → Clove → Market"
+  expect tab.count(css(".leg")) == 3 and tab.count(css(".legend")) == 0
+  tab.click("Add a second cart")
+  expect loads(tab) == "36 and 36" and text_of(tab, ".way") == "Ashby → Clove | No route yet"
+  tab.click("Remove the second cart")
+  sell(tab)
+  expect text_of(tab, ".chosen .sum") == "72 − 24 = 48 | 48 − 4 = 44"
+}
+
+test "the map shows both routes, and which one is being laid" {
+  tab = open_at_harvest(:vale)
+  lay_two_carts(tab, 50, ["Bramley", "Clove"], ["Ashby", "Bramley", "Clove"])
+  expect (tab.count(css(".leg.cart-0")), tab.count(css(".leg.cart-1.waiting"))) == (3, 4)
+  expect text_of(tab, ".legend li") == "First cart (laying) | Second cart"
+  expect text_of(tab, ".route") == "First cart: Farm → Bramley → Clove → Market"
+  expect (text_of(tab, ".order.cart-0"), text_of(tab, ".order.cart-1")) == ("1 | 2", "1 | 2 | 3")
+  expect tab.attribute("Go through Ashby", "aria-pressed") == "false"
+
+  tab.click("Lay the second cart’s route")
+  expect (tab.count(css(".leg.cart-0.waiting")), tab.count(css(".waiting"))) == (3, 3)
+  expect text_of(tab, ".legend li") == "First cart | Second cart (laying)"
+  expect tab.attribute("Go through Ashby", "aria-pressed") == "true"
+}
+
+test "the odd onion goes in the first cart, and the fen's best split wins both harvest rosettes" {
+  tab = open_at_harvest(:fen)
+  tab.click("Add a second cart")
+  expect loads(tab) == "50 and 49"
+  tab.click("Remove the second cart")
+  lay_two_carts(tab, 85, ["Bittern", "Dabwick"], ["Bittern", "Cress"])
+  sell(tab)
+  expect text_of(tab, ".chosen .sum") == "85 − 10 = 75 | 75 − 0 = 75 | 14 − 2 = 12 | 12 − 2 = 10"
+  expect text_of(tab, ".score") == "85 of 99 reached the market"
+  expect harvest_rosettes(tab) == "Best route | Full market"
+}
+
+test "each cart is ranked for its own load, even one that arrives empty" {
+  tab = open_at_harvest(:fen)
+  lay_two_carts(tab, 94, ["Alder", "Cress"], ["Alder", "Cress"])
+  sell(tab)
+  expect text_of(tab, ".chosen .sum") == "94 − 9 = 85 | 85 − 9 = 76 | 5 − 5 = 0 | 0 − 0 = 0"
+  expect tab.texts(css(".ranking")) == [
+    "None of the 13 open routes does better with this load.",
+    "1 of the 13 open routes would have brought more of this load, the best by 2 onions.",
+  ]
+  expect text_of(tab, ".score") == "76 of 99 reached the market"
+  expect text_of(tab, ".standing") == "That’s 9 onions short of the best plan, which brings 85."
+  expect harvest_rosettes(tab) == ""
+}
+
+test "the best routes for a poor split win Best route, but not Full market" {
+  tab = open_at_harvest(:marches)
+  lay_two_carts(tab, 60, ["Arden", "Dore", "Frith"], ["Arden", "Dore", "Frith"])
+  sell(tab)
+  expect text_of(tab, ".chosen li:last-child .sum b") == "44 | 44"
+  expect text_of(tab, ".standing") == "That’s 2 onions short of the best plan, which brings 90."
+  expect harvest_rosettes(tab) == "Best route"
+  expect text_of(tab, ".best .cart-heading")
+    == "First cart with 81 onions | Second cart with 39 onions"
+  expect text_of(tab, ".best .village-name")
+    == "Bailey | Corve | Dore | Frith | Bailey | Corve | Dore | Frith"
+  expect text_of(tab, ".best li:last-child .sum b") == "61 | 29"
+}
+
+test "the first cart is watched and then the second, and both outlast a reload" {
+  tab = open_at_harvest(:vale)
+  lay_two_carts(tab, 50, ["Bramley", "Clove"], ["Ashby", "Clove"])
+  tab.click("Send the harvest")
+  for _ in 0..2 {
+    expect text_of(tab, ".news") == "First cart: setting out with 50 onions…"
+    wait(7500ms)
+    expect text_of(tab, ".news") == "Second cart: setting out with 22 onions…"
+    expect text_of(tab, ".sum") == "50 − 0 = 50 | 50 − 4 = 46"
+    expect not tab.is_disabled("Skip to the market")
+    wait(1s)
+    expect text_of(tab, ".news") == "Second cart: Ashby takes 7 of 22, leaving 15."
+    expect tab.count(css(".paid")) == 7
+    tab.reload()
+    expect text_of(tab, ".news").starts_with("You sold 60 onions,")
+    expect text_of(tab, ".cut.cart-0") == "free | −4" and text_of(tab, ".cut.cart-1") == "−7 | −1"
+    tab.click("Watch your plan")
+  }
+}
