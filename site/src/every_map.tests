@@ -110,10 +110,12 @@ fn play_year(tab: BrowserTab, country: Country, year: Year) {
   route = ranked[1..].max_by(it => it.size) else panic("every map offers a choice")
   chosen = [Trip { load: year.harvest, route }]
   go_through(tab, route.map(village => country.name(village)))
+  sold = arrival(year.tolls, route, year.harvest)
+  expect tab.texts(css(".forecast li > span")) == account(country, year, chosen)
+  expect text_of(tab, ".news") == "Forecast: {sold} of {year.harvest}"
   tab.click("Send the harvest")
   watch(tab, country, year, chosen)
 
-  sold = arrival(year.tolls, route, year.harvest)
   better = ranked.count(other => arrival(year.tolls, other, year.harvest) > sold)
   margin = arrival(year.tolls, ranked[0], year.harvest) - sold
   best = best_plan(high_roads(country.roads()), year.tolls, year.harvest) else panic("no plan")

@@ -6,7 +6,7 @@ import ./clues { Lead }
 import ./haul { all_arrivals, arrival }
 import ./plan {
   Plan, Receipt, Trip, are_complete, best_plan, brought, comes_no_later, is_plan, plan_of, receipts,
-  sold,
+  sold, take_alike,
 }
 import ./roads { Road, Route, Village, all_routes, high_roads, is_route }
 import ./suggestion { is_eligible, suggest }
@@ -251,6 +251,25 @@ pub fn Game.lead(self) -> Lead? {
   suggest(@open_roads(), @notes.map(note => note.named), @trials)
 }
 
+// The tolls in the player's own words. It's none until they've all been named.
+fn Game.named_tolls(self) -> List<Toll>? {
+  claim (result is none) == (@stage() == :deducing)
+  claim if result is some(named) { take_alike(named, @year.tolls) }
+
+  var named = List<Toll>()
+  for note in @notes { named.push(try note.named) }
+
+  named
+}
+
+// What the named tolls would take from these carts. It's none while any toll is unnamed.
+pub fn Game.forecast(self, carts: [Trip]) -> List<Receipt>? {
+  claim (result is none) == (@stage() == :deducing)
+  claim if result is some(said) { said == receipts(@year.tolls, carts) }
+
+  receipts(try @named_tolls(), carts)
+}
+
 // There's one harvest a year, so this returns false if it has already gone.
 pub fn Game.send_harvest(edit self, plan: Plan) -> Bool {
   claim result == old (@stage() == :planning and is_plan(@open_roads(), @year.harvest, plan))
@@ -366,4 +385,13 @@ pub fn Game.outcome(self) -> Outcome? {
 spec fn is_all_there(carts: [Receipt], harvest: Load) -> Bool {
   carts.sum(cart => cart.trip.load) == harvest
     and carts.sum(cart => cart.steps.sum(step => step.taken)) + sold(carts) == harvest
+}
+
+// A plan brings exactly what its forecast said, deduction by deduction.
+pub fn plan_brings_its_forecast(edit game: Game, plan: Plan) -> Bool {
+  require game.stage() == :planning and is_plan(game.open_roads(), game.harvest(), plan)
+  claim result
+
+  said = game.forecast(plan)
+  game.send_harvest(plan) and game.outcome() is some(outcome) and outcome.chosen == said
 }

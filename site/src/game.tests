@@ -81,6 +81,17 @@ test "two carts go together or not at all, and each pays on its own load" {
   expect not outcome.has_best_routes()
 }
 
+// Clove's toll is named here in other words than its own.
+test "there's no forecast until every toll is named, and then it's what the harvest brings" {
+  plan = two_carts(50, 22, route: [0, 2])
+  expect Game(:vale).forecast(plan) is none
+
+  var game = solved_vale()
+  said = game.forecast(plan)
+  expect said?.map(cart => cart.arrived) == some([46, 14])
+  expect game.send_harvest(plan) and game.outcome()?.chosen == said
+}
+
 test "the next year starts from nothing" {
   game = solved_vale().next_year()
   expect game.year_number() == 2 and game.notes.all(note => note == Note {})

@@ -8,6 +8,9 @@ li { margin: 0; padding: 6px 0; border-top: 1px dotted var(--rule) }
 .sum { font-variant-numeric: tabular-nums; white-space: nowrap }
 .taken { color: var(--wrong) }
 
+h3 { margin: 8px 0 0; font: bold 1.05rem var(--font-heading) }
+.forecast .muted { margin: 0 }
+
 .cart-heading { margin: 6px 0 2px }
 .cart-heading b { font-weight: bold }
 

@@ -1,5 +1,6 @@
 // The panels for planning the harvest, and for watching it pay each toll.
 import ./buildings { Onion }
+import ./desk
 import ./haul { Deduction }
 import ./journey { Showing }
 import ./roads { Village }
@@ -25,8 +26,28 @@ pub view HarvestPlan() {
         <li><VillageName village={village}/>" takes {named_toll(village)}."</li>
       }
     </ul>
+    <Forecast/>
     <Crate count={session.game.harvest()} steps={[]}/>
   </section>
+}
+
+view Forecast() {
+  live cart_count = desk.layout.bays.size
+
+  <div class="forecast">
+    <h3>"Forecast"</h3>
+    for cart in 0..@cart_count {
+      trip = desk.layout.trip(session.open_roads, cart)
+      <CartHeading cart={cart} cart_count={@cart_count} load={trip?.load}/>
+      if trip is some(laid) and session.game.forecast([laid]) is some([receipt]) {
+        <Deductions steps={receipt.steps}/>
+      } else if desk.layout.has_good_loads() {
+        <p class="muted">"Finish its route to see each deduction."</p>
+      } else {
+        <p class="muted">"Set the loads to see each deduction."</p>
+      }
+    }
+  </div>
 }
 
 pub view OnTheRoad(showing: Showing) {

@@ -4,6 +4,7 @@ import ./desk
 import ./harvest { Swatch }
 import ./journey
 import ./layout { Bay, Flaw }
+import ./plan { sold }
 import ./session
 import ./village_name { RouteName }
 import ./wording
@@ -29,8 +30,10 @@ pub view HarvestForm() {
     <p class="news" id="prospect" role="status">
       if desk.layout.flaw(session.open_roads) is some(flaw) {
         {excuse(flaw, @has_two)}
-      } else {
-        "The whole harvest is aboard: "<strong>{wording.onions(session.game.harvest())}</strong>
+      } else if desk.plan is some(plan) and session.game.forecast(plan) is some(carts) {
+        "Forecast: "
+        if carts is [first, second] { "{first.arrived} + {second.arrived} = " }
+        <strong>"{sold(carts)}"</strong>" of {session.game.harvest()}"
       }
     </p>
     <button

@@ -1,19 +1,9 @@
-import test_tabs { BrowserTab, css, open_tab, wait }
-import ./atlas { Region }
-import ./player { go_through, lay_two_carts, name_all, sell, set_first_load, text_of }
+import test_tabs { BrowserTab, css, wait }
+import ./player {
+  go_through, lay_two_carts, typed_loads, open_at_harvest, sell, set_first_load, text_of,
+}
 
 with test_tabs
-
-fn open_at_harvest(region: Region) -> BrowserTab {
-  tab = open_tab("/")
-  tab.click(region.country().title)
-  name_all(tab, region.country(), region.first_year().tolls)
-  tab
-}
-
-fn loads(tab: BrowserTab) -> Text {
-  "{tab.value("Onions in the first cart")} and {tab.value("Onions in the second cart")}"
-}
 
 // Thrift and Sharp eye are won in all of these games.
 fn harvest_rosettes(tab: BrowserTab) -> Text { tab.texts(css(".rosettes .won b"))[2..].join(" | ") }
@@ -23,7 +13,8 @@ test "the second cart takes half the harvest, and needs a route of its own" {
   expect text_of(tab, ".news") == "The cart needs a route to the market."
   go_through(tab, ["Bramley", "Clove"])
   tab.click("Add a second cart")
-  expect loads(tab) == "36 and 36" and text_of(tab, ".way") == "Bramley → Clove | No route yet"
+  expect typed_loads(tab) == "36 and 36"
+    and text_of(tab, ".way") == "Bramley → Clove | No route yet"
   for stop in ["Bramley", "Clove"] {
     expect text_of(tab, ".news") == "The second cart needs a route to the market."
     expect tab.is_disabled("Send the harvest")
@@ -42,14 +33,14 @@ test "a bad load can't be sent, and a good one gives the other cart the rest" {
   lay_two_carts(tab, 36, ["Bramley", "Clove"], ["Bramley", "Clove"])
   for (load, rest) in [("0", "72"), ("72", "0"), ("36.5", ""), ("", ""), ("73", ""), ("-1", "")] {
     set_first_load(tab, load)
-    expect loads(tab) == "{load} and {rest}" and tab.is_disabled("Send the harvest")
+    expect typed_loads(tab) == "{load} and {rest}" and tab.is_disabled("Send the harvest")
     expect text_of(tab, ".news") == "Each cart takes from 1 to 71 whole onions."
   }
 
   tab.type("Onions in the second cart", "1")
-  expect loads(tab) == "71 and 1"
+  expect typed_loads(tab) == "71 and 1"
   set_first_load(tab, "37")
-  expect loads(tab) == "37 and 35"
+  expect typed_loads(tab) == "37 and 35"
 
   // Sending is final, so Enter in a load doesn't do it.
   tab.press("enter")
@@ -68,7 +59,7 @@ test "taking the second cart away gives the first the whole harvest, and keeps i
   expect text_of(tab, ".route") == "Farm → Ashby → Clove → Market"
   expect tab.count(css(".leg")) == 3 and tab.count(css(".legend")) == 0
   tab.click("Add a second cart")
-  expect loads(tab) == "36 and 36" and text_of(tab, ".way") == "Ashby → Clove | No route yet"
+  expect typed_loads(tab) == "36 and 36" and text_of(tab, ".way") == "Ashby → Clove | No route yet"
   tab.click("Remove the second cart")
   sell(tab)
   expect text_of(tab, ".chosen .sum") == "72 − 24 = 48 | 48 − 4 = 44"
@@ -92,7 +83,7 @@ test "the map shows both routes, and which one is being laid" {
 test "the odd onion goes in the first cart, and the fen's best split wins both harvest rosettes" {
   tab = open_at_harvest(:fen)
   tab.click("Add a second cart")
-  expect loads(tab) == "50 and 49"
+  expect typed_loads(tab) == "50 and 49"
   tab.click("Remove the second cart")
   lay_two_carts(tab, 85, ["Bittern", "Dabwick"], ["Bittern", "Cress"])
   sell(tab)

@@ -129,6 +129,10 @@ pub fn receipts(tolls: [Toll], plan: [Trip]) -> List<Receipt> {
   plan.map(trip => receipt(tolls, trip))
 }
 
+pub spec fn take_alike(ours: [Toll], theirs: [Toll]) -> Bool {
+  ours.size == theirs.size and every village, toll in ours { toll.matches(theirs[village]) }
+}
+
 pub fn plan_of(carts: [Receipt]) -> Plan { carts.map(cart => cart.trip) }
 
 pub fn sold(carts: [Receipt]) -> Int { carts.sum(cart => cart.arrived) }

@@ -1,5 +1,6 @@
 // The steps that the page tests share.
-import test_tabs { BrowserTab, css, wait }
+import test_tabs { BrowserTab, css, open_tab, wait }
+import ./atlas { Region }
 import ./country { Country }
 import ./toll { Toll }
 
@@ -57,6 +58,17 @@ pub fn name_all(tab: BrowserTab, country: Country, tolls: [Toll]) {
     pencil_toll(tab, country.name(village), toll)
     tab.click("Name this toll")
   }
+}
+
+pub fn open_at_harvest(region: Region) -> BrowserTab {
+  tab = open_tab("/")
+  tab.click(region.country().title)
+  name_all(tab, region.country(), region.first_year().tolls)
+  tab
+}
+
+pub fn typed_loads(tab: BrowserTab) -> Text {
+  "{tab.value("Onions in the first cart")} and {tab.value("Onions in the second cart")}"
 }
 
 pub fn set_first_load(tab: BrowserTab, load: Str) { tab.type("Onions in the first cart", load) }
