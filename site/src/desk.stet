@@ -76,10 +76,12 @@ pub fn pick(village: Village) {
   }
 }
 
+// Every change to the carts comes through here, so no complete plan is missed for the best so far.
 fn rearrange(change: fn(edit Layout)) {
   var changed = @layout
   change(edit changed)
   @desks[@occasion] = Desk { ..@desk, layout: changed, out_of_reach: none }
+  if session.stage == :planning and @plan is some(laid) { session.lay(laid) }
 }
 
 pub fn add_cart() { rearrange(it => it.add_cart()) }
@@ -89,6 +91,10 @@ pub fn remove_cart() { rearrange(it => it.remove_cart()) }
 pub fn turn_to_cart(cart: Size) { rearrange(it => it.turn_to(cart)) }
 
 pub fn set_load(cart: Size, typed: Str) { rearrange(it => it.set_load(cart, typed)) }
+
+pub fn put_back_best() {
+  if session.game.best_so_far is some(best) { rearrange(it => it.put_back(best)) }
+}
 
 // The toll book follows the route, to a village on it that has yet to be named.
 pub fn set_route(route: Route) {

@@ -1,5 +1,9 @@
-import test_tabs { css }
-import ./player { go_through, open_at_harvest, sell, set_first_load, text_of }
+import test_tabs { css, open_tab }
+import ./atlas { Region }
+import ./player {
+  go_through, lay_two_carts, name_all, open_at_harvest, sell, set_first_load, text_of, typed_loads,
+}
+import ./year { draw_year }
 
 with test_tabs
 
@@ -34,4 +38,69 @@ test "each finished cart has a forecast, and only a complete plan has a total" {
   set_first_load(tab, "37")
   expect text_of(tab, ".forecast .sum") == "37 − 0 = 37 | 37 − 3 = 34 | 35 − 0 = 35 | 35 − 2 = 33"
   expect text_of(tab, ".news") == "Forecast: 34 + 33 = 67 of 72"
+}
+
+test "the best so far outlasts a worse plan, another map and a reload, but not the year" {
+  tab = open_at_harvest(:vale)
+  expect tab.count(css(".so-far")) == 0
+  lay_two_carts(tab, 50, ["Bramley", "Clove"], ["Bramley", "Clove"])
+  expect text_of(tab, ".so-far p") == "Best so far: 67 onions"
+  for label in ["Lay the second cart’s route", "Clear route"] { tab.click(label) }
+  go_through(tab, ["Ashby", "Clove"])
+  expect text_of(tab, ".forecast .sum") == "50 − 0 = 50 | 50 − 4 = 46 | 22 − 7 = 15 | 15 − 1 = 14"
+  expect text_of(tab, ".news") == "Forecast: 46 + 14 = 60 of 72"
+  expect text_of(tab, ".so-far p") == "Best so far: 67 onions"
+
+  tab.click("Leek Fen")
+  name_all(tab, Region.fen.country(), Region.fen.first_year().tolls)
+  expect tab.count(css(".so-far")) == 0
+  tab.reload()
+  tab.click("Shallot Vale")
+  tab.click("Put that plan back")
+  expect typed_loads(tab) == "50 and 22"
+  expect text_of(tab, ".way") == "Bramley → Clove | Bramley → Clove"
+  expect text_of(tab, ".news") == "Forecast: 46 + 21 = 67 of 72"
+
+  sell(tab)
+  tab.click("Play again with new tolls")
+  vale = Region.vale.country()
+  name_all(tab, vale, draw_year(vale.roads(), 3, 2).tolls)
+  expect tab.count(css(".so-far")) == 0
+  go_through(tab, ["Bramley", "Clove"])
+  expect tab.count(css(".so-far")) == 1
+}
+
+test "the earlier plan is kept on a tie, and is put back over a bad load" {
+  tab = open_at_harvest(:vale)
+  lay_two_carts(tab, 37, ["Bramley", "Clove"], ["Bramley", "Clove"])
+  set_first_load(tab, "50")
+  expect text_of(tab, ".news") == "Forecast: 46 + 21 = 67 of 72"
+  set_first_load(tab, "36.5")
+  tab.click("Put that plan back")
+  expect typed_loads(tab) == "37 and 35"
+}
+
+test "putting back a plan of one cart takes the second away" {
+  tab = open_at_harvest(:vale)
+  go_through(tab, ["Bramley", "Clove"])
+  tab.click("Add a second cart")
+  tab.click("Put that plan back")
+  expect text_of(tab, ".news") == "Forecast: 46 of 72" and tab.is_visible("Add a second cart")
+}
+
+test "two windows lay their own plans, share the best so far, and send one harvest" {
+  (tab, other) = (open_at_harvest(:vale), open_tab("/"))
+  go_through(other, ["Ashby"])
+  lay_two_carts(tab, 50, ["Bramley", "Clove"], ["Bramley", "Clove"])
+  go_through(other, ["Clove"])
+  expect text_of(other, ".news") == "Forecast: 44 of 72"
+  for window in [tab, other] {
+    expect text_of(window, ".so-far p") == "Best so far: 67 onions"
+  }
+
+  // The plan that's laid is the one that goes, even if there's a better one.
+  sell(other)
+  for window in [tab, other] {
+    expect text_of(window, ".score") == "44 of 72 reached the market"
+  }
 }

@@ -6,7 +6,7 @@ import ./clues { Lead }
 import ./haul { all_arrivals, arrival }
 import ./plan {
   Plan, Receipt, Trip, are_complete, best_plan, brought, comes_no_later, is_plan, plan_of, receipts,
-  sold, take_alike,
+  sold, take_alike, total,
 }
 import ./roads { Road, Route, Village, all_routes, high_roads, is_route }
 import ./suggestion { is_eligible, suggest }
@@ -34,6 +34,8 @@ pub type Game {
   // The first cart's route. It carries what the second doesn't, so the loads always add up.
   pub readonly harvest_route: Route? = none,
   second_cart: Trip? = none,
+  // Of the plans that the player has laid this year, the first to forecast the most.
+  pub readonly best_so_far: Plan? = none,
 }
   claim @notes.size == @year.tolls.size
   // A toll that's shown as named never misleads the player, whatever the load.
@@ -90,6 +92,7 @@ pub spec fn is_possible(game: Game) -> Bool {
     and every village, note in game.notes { is_honest(note, tolls[village]) }
     and game.year.harvest >= 1
     and is_plan_or_none(high_roads(country.roads()), game.year.harvest, game.sent_plan())
+    and is_plan_or_none(high_roads(country.roads()), game.year.harvest, game.best_so_far)
 }
 
 fn is_plan_or_none(roads: [Road], harvest: Load, plan: Plan?) -> Bool {
@@ -116,6 +119,7 @@ pub fn Game.fits(self, region: Region) -> Bool {
   @region == region
     and @year.harvest >= 1
     and is_plan_or_none(high_roads(roads), @year.harvest, @sent_plan())
+    and is_plan_or_none(high_roads(roads), @year.harvest, @best_so_far)
     and @notes.size == region.country().sites.size
     and @trials.all(trial => is_route(roads, trial.route) and trial.is_true(@year.tolls))
     and every village in 0..@notes.size { @notes[village].is_true(@year.tolls[village]) }
@@ -268,6 +272,24 @@ pub fn Game.forecast(self, carts: [Trip]) -> List<Receipt>? {
   claim if result is some(said) { said == receipts(@year.tolls, carts) }
 
   receipts(try @named_tolls(), carts)
+}
+
+// Keeps the plan if it's complete, and forecasts more than any before it.
+pub fn Game.lay(edit self, plan: Plan) {
+  claim if old (@stage() == :planning and is_plan(@open_roads(), @year.harvest, plan)) {
+    is_beaten =
+      old @best_so_far is some(kept) and brought(@year.tolls, kept) >= brought(@year.tolls, plan)
+    @best_so_far == (if is_beaten { old @best_so_far } else { some(plan) })
+  } else {
+    @best_so_far == old @best_so_far
+  }
+
+  claim identical(self, Game { ..old self, best_so_far: @best_so_far })
+
+  if @stage() != :planning or not is_plan(@open_roads(), @year.harvest, plan) { return }
+  named = @named_tolls() else panic("planning begins once every toll is named")
+  if @best_so_far is some(kept) and total(named, kept) >= total(named, plan) { return }
+  @best_so_far = plan
 }
 
 // There's one harvest a year, so this returns false if it has already gone.

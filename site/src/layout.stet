@@ -68,6 +68,14 @@ pub fn Layout.set_load(edit self, cart: Size, typed: Str) {
   @bays[1 - cart].typed = if typed.to_int() is some(count) and 0 <= count <= @harvest { "{@harvest - count}" } else { "" }
 }
 
+pub fn Layout.put_back(edit self, plan: Plan) {
+  require 1 <= plan.size <= 2 and plan.sum(trip => trip.load) == @harvest
+  claim stands_for(@bays, plan)
+
+  @bays = plan.map(trip => Bay { typed: "{trip.load}", stops: trip.route })
+  @laying = min(@laying, plan.size - 1)
+}
+
 pub fn Layout.has_good_loads(self) -> Bool {
   @bays.all(bay => bay.load() is some(load) and 1 <= load <= @harvest)
 }

@@ -11,3 +11,7 @@ label { display: flex; align-items: center; gap: 6px; margin: 0 }
 .sending { display: flex; flex-wrap: wrap; align-items: center; gap: 8px 14px }
 .sending button { flex: 1 0 auto }
 .sending .news { flex: 20 1 12rem }
+
+.so-far { display: flex; flex-wrap: wrap; align-items: center; justify-content: center; gap: 0 10px; margin-block: -4px -6px }
+.so-far p { margin: 0 }
+.so-far strong { font-weight: bold }

@@ -45,6 +45,19 @@ pub view HarvestForm() {
       "Send the harvest"
     </button>
   </div>
+  <BestSoFar/>
+}
+
+view BestSoFar() {
+  best = session.game.best_so_far else return
+  carts = session.game.forecast(best) else return
+
+  <div class="so-far">
+    <p>"Best so far: "<strong>{wording.onions(sold(carts))}</strong></p>
+    <button class="ghost small" on.click={desk.put_back_best()}>
+      <Icon name={icons.undo_2}/>"Put that plan back"
+    </button>
+  </div>
 }
 
 fn excuse(flaw: Flaw, has_two: Bool) -> Text {

@@ -81,6 +81,17 @@ test "a saved second cart needs a first, a share of the harvest and an open rout
   expect_edit_is_caught(progress, truth, lie)
 }
 
+test "a saved best so far has to be a plan that could be sent" {
+  var progress = Progress {}
+  progress.play(:vale, game => {
+    name_by_gossip(edit game)
+    game.lay(two_carts)
+  })
+
+  (truth, lie) = each((`"load":22`, `"load":23`), (`"route":[0,2]`, `"route":[9]`))
+  expect_edit_is_caught(progress, truth, lie)
+}
+
 test "a saved year with no harvest, which could never be sent, starts afresh" {
   var progress = Progress {}
   progress.play(:vale, game => name_by_gossip(edit game))
@@ -110,6 +121,7 @@ test "whichever word or number of one map's game is damaged, the rest of the sav
     _ = game.send_trial([0], 60)
     _ = game.propose(0, :share(4, :down))
     name_by_gossip(edit game)
+    game.lay(two_carts)
     expect game.send_harvest(two_carts)
   })
 

@@ -6,7 +6,7 @@ part of game
 // Whether the games are the same, apart from the tolls that haven't been named.
 fn are_alike(a: Game, b: Game) -> Bool {
   (a.region, a.notes, a.trials, a.harvest_route) == (b.region, b.notes, b.trials, b.harvest_route)
-    and a.second_cart == b.second_cart
+    and (a.second_cart, a.best_so_far) == (b.second_cart, b.best_so_far)
     and (a.year.number, a.year.harvest) == (b.year.number, b.year.harvest)
     and every village, note in a.notes {
       note.named is none or a.year.tolls[village] == b.year.tolls[village]
@@ -64,10 +64,12 @@ pub fn inn_tells_of_one_toll(edit a: Game, edit b: Game, village: Village) {
   b.ask_at_inn(village)
 }
 
-// Nor can anything be learned by trying to send the harvest early.
+// Nor can anything be learned by trying to lay a plan or send the harvest early.
 pub fn harvest_tells_nothing_early(edit a: Game, edit b: Game, plan: Plan) -> Bool {
   require are_alike(a, b)
   claim result and are_alike(a, b)
 
+  a.lay(plan)
+  b.lay(plan)
   a.send_harvest(plan) == b.send_harvest(plan)
 }

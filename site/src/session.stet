@@ -32,6 +32,8 @@ pub fn send_trial(route: Route, load: Load) { _ = play(it => it.send_trial(route
 
 pub fn propose(village: Village, toll: Toll) -> Bool { play(it => it.propose(village, toll)) }
 
+pub fn lay(plan: Plan) { play(it => it.lay(plan)) }
+
 pub fn send_harvest(plan: Plan) -> Bool { play(it => it.send_harvest(plan)) }
 
 // The player agreed to ask in this year, having heard this much. Another window may have moved on.
