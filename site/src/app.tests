@@ -1,5 +1,5 @@
 import test_tabs { css, open_tab }
-import ./player { go_through, name_the_vale, send, text_of }
+import ./player { go_through, lay_two_carts, name_the_vale, open_at_harvest, sell, send, text_of }
 
 with test_tabs
 
@@ -58,7 +58,7 @@ test "each map keeps its own route" {
 test "the rules open and close" {
   tab = open_tab("/")
   tab.click("Rules")
-  expect tab.is_visible("Worth knowing")
+  expect tab.is_visible("Worth knowing") and tab.is_visible("Full market")
   tab.click("Back to the road")
   expect not tab.is_visible("Worth knowing")
 }
@@ -70,6 +70,13 @@ test "random clicking breaks nothing, in summer or at harvest" {
   tab.run_random_steps(120)
 }
 
+test "random clicking breaks nothing with two carts" {
+  set_time_limit(120s)
+  tab = open_at_harvest(:vale)
+  lay_two_carts(tab, 50, ["Bramley"], ["Ashby", "Clove"])
+  tab.run_random_steps(60)
+}
+
 test "the page fits a phone, with all five maps in sight" {
   tab = open_tab("/")
   tab.resize(360, 740)
@@ -77,5 +84,18 @@ test "the page fits a phone, with all five maps in sight" {
   go_through(tab, ["Arden", "Corve", "Bailey", "Eyton", "Garth", "Dore", "Frith"])
   send(tab, [120])
   expect not tab.overflows_horizontally(css("html"))
+  expect not tab.overflows_horizontally(css(".maps"))
+}
+
+test "two carts on the longest routes fit a phone, and so does their verdict" {
+  set_time_limit(120s)
+  tab = open_at_harvest(:marches)
+  tab.resize(360, 740)
+  route: List<Str> = ["Arden", "Corve", "Bailey", "Eyton", "Garth", "Dore", "Frith"]
+  lay_two_carts(tab, 119, route, route)
+  expect not tab.overflows_horizontally(css("html"))
+  sell(tab)
+  expect not tab.overflows_horizontally(css("html"))
+  expect not tab.overflows_horizontally(css(".rosettes"))
   expect not tab.overflows_horizontally(css(".maps"))
 }

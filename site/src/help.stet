@@ -29,9 +29,15 @@ view Rules() {
       "accepts any wording that’s right for every load from 0 to {cart_capacity}."
     </li>
     <li>
-      <b>"Send the harvest. "</b>
-      "Once every toll is named, the dotted marsh roads flood. Choose the best route that’s left, "
-      "and watch each village take its share."
+      <b>"Plan the harvest. "</b>
+      "Once every toll is named, the dotted marsh roads flood. Use one cart, or add a second and "
+      "split the load, with at least one onion in each. Each cart has its own route, and pays every "
+      "toll on its own load, even where both pass the same village."
+    </li>
+    <li>
+      <b>"Send it. "</b>
+      "The forecast is free and exact, and your best plan so far is kept for you to put back. "
+      "Sending is final. Watch each village take its share, and see how the best plan compares."
     </li>
   </ol>
   <h3>"Worth knowing"</h3>
@@ -46,7 +52,8 @@ view Rules() {
   <h3>"Rosettes"</h3>
   <p>
     <b>"Thrift"</b>" is for sending no more trials than par, "
-    <b>"Sharp eye"</b>" for no wrong guesses and no visits to the inn, and "
-    <b>"Best route"</b>" for a harvest that no route could beat."
+    <b>"Sharp eye"</b>" for no wrong guesses and no visits to the inn, "
+    <b>"Best route"</b>" for giving each cart a route that none could beat with its load, and "
+    <b>"Full market"</b>" for a total that no plan of one or two carts could beat."
   </p>
 }

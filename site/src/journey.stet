@@ -44,6 +44,8 @@ pub fn send_harvest(plan: Plan) {
 pub action watch(carts: List<Receipt>) {
   restart if running
 
+  // The button that was pressed is about to go, and from here Tab leads to Skip.
+  Window.focus("roadside")
   Window.scroll_into_view("roadside")
   var paid = List<List<Deduction>>()
   for cart, receipt in carts {

@@ -43,14 +43,16 @@ pub fn Layout.add_cart(edit self) {
   claim @bays[0].load() is some(first) and @bays[1].load() is some(second) and 0 <= first - second <= 1
 
   half = @harvest / 2
-  @bays = [Bay { ..@bays[0], typed: "{@harvest - half}" }, Bay { typed: "{half}" }]
+  @bays[0].typed = "{@harvest - half}"
+  @bays.push(Bay { typed: "{half}" })
   @laying = 1
 }
 
 pub fn Layout.remove_cart(edit self) {
   claim @bays.size == 1 and @bays[0].stops == old @bays[0].stops
 
-  @bays = [Bay { ..@bays[0], typed: "{@harvest}" }]
+  @bays.truncate(1)
+  @bays[0].typed = "{@harvest}"
   @laying = 0
 }
 

@@ -15,3 +15,8 @@ label { display: flex; align-items: center; gap: 6px; margin: 0 }
 .so-far { display: flex; flex-wrap: wrap; align-items: center; justify-content: center; gap: 0 10px; margin-block: -4px -6px }
 .so-far p { margin: 0 }
 .so-far strong { font-weight: bold }
+
+@media (max-width: 560px) {
+  .bay { column-gap: 6px; padding-inline: 4px }
+  .count input { width: 4rem; padding-inline: 6px }
+}

@@ -139,3 +139,44 @@ test "the first cart is watched and then the second, and both outlast a reload" 
     tab.click("Watch your plan")
   }
 }
+
+fn tab_to(tab: BrowserTab, label: Str, key: Str = "tab") {
+  for _ in 0..30 {
+    if not tab.is_focused(label) { tab.press(key) }
+  }
+
+  expect tab.is_focused(label)
+}
+
+fn press(tab: BrowserTab, label: Str, key: Str = "tab") {
+  tab_to(tab, label, key: key)
+  tab.press("enter")
+}
+
+test "two carts can be laid, sent, skipped and watched again with the keyboard alone" {
+  set_time_limit(120s)
+  tab = open_at_harvest(:vale)
+  for label in ["Go through Bramley", "Go through Clove", "Add a second cart"] { press(tab, label) }
+  expect tab.is_focused("Remove the second cart")
+  press(tab, "Go through Ashby", key: "shift+tab")
+  press(tab, "Go through Clove")
+
+  tab_to(tab, "Lay the second cart’s route")
+  tab.press("up")
+  expect text_of(tab, ".route") == "First cart: Farm → Bramley → Clove → Market"
+  tab_to(tab, "Onions in the first cart")
+  for key in ["up", "down", "down"] { tab.press(key) }
+  expect typed_loads(tab) == "35 and 37"
+  press(tab, "Put that plan back")
+  expect typed_loads(tab) == "37 and 35"
+
+  press(tab, "Send the harvest", key: "shift+tab")
+  for _ in 0..2 {
+    wait(2s)
+    tab.press("tab")
+    expect tab.is_focused("Skip to the market")
+    tab.press("enter")
+    expect text_of(tab, ".score") == "56 of 72 reached the market"
+    press(tab, "Watch the best plan")
+  }
+}

@@ -132,16 +132,17 @@ button.plate:disabled { opacity: 1 }
 
 .legend {
   position: absolute;
-  top: 0;
   right: 0;
+  bottom: 0;
   display: flex;
   gap: 1em;
   margin: 0;
   padding: 0.2em 0.9em;
-  border-radius: 0 0 0 10px;
+  border-radius: 10px 0 0;
   background: var(--paper);
   font: clamp(10px, 1.9cqw, 16px) var(--font-heading);
   list-style: none;
+  pointer-events: none;
 }
 
 .legend li { margin: 0 }
