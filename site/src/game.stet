@@ -3,10 +3,10 @@
 import json { Json }
 import ./atlas { Region }
 import ./clues { Lead }
-import ./haul { all_arrivals, arrival }
+import ./haul { all_arrivals, arrival, take_alike }
 import ./plan {
   Plan, Receipt, Trip, are_complete, best_plan, brought, comes_no_later, is_plan, plan_of, receipts,
-  sold, take_alike, total,
+  sold, only_receipt, same_receipts, sold_is_brought,
 }
 import ./roads { Road, Route, Village, all_routes, high_roads, is_route }
 import ./suggestion { is_eligible, suggest }
@@ -269,9 +269,21 @@ fn Game.named_tolls(self) -> List<Toll>? {
 // What the named tolls would take from these carts. It's none while any toll is unnamed.
 pub fn Game.forecast(self, carts: [Trip]) -> List<Receipt>? {
   claim (result is none) == (@stage() == :deducing)
-  claim if result is some(said) { said == receipts(@year.tolls, carts) }
+  claim if result is some(said) { are_complete(said, @year.tolls, carts) }
 
-  receipts(try @named_tolls(), carts)
+  named = try @named_tolls()
+  forecast = receipts(named, carts)
+  proof same_receipts(forecast, named, @year.tolls, carts)
+  forecast
+}
+
+fn Game.forecast_total(self, plan: [Trip]) -> Int {
+  require @stage() != :deducing, 1 <= plan.size <= 2
+  claim result == brought(@year.tolls, plan)
+
+  said = @forecast(plan) else panic("every toll is named")
+  proof sold_is_brought(said, @year.tolls, plan)
+  sold(said)
 }
 
 // Keeps the plan if it's complete, and forecasts more than any before it.
@@ -287,8 +299,7 @@ pub fn Game.lay(edit self, plan: Plan) {
   claim identical(self, Game { ..old self, best_so_far: @best_so_far })
 
   if @stage() != :planning or not is_plan(@open_roads(), @year.harvest, plan) { return }
-  named = @named_tolls() else panic("planning begins once every toll is named")
-  if @best_so_far is some(kept) and total(named, kept) >= total(named, plan) { return }
+  if @best_so_far is some(kept) and @forecast_total(kept) >= @forecast_total(plan) { return }
   @best_so_far = plan
 }
 
@@ -318,6 +329,11 @@ pub fn Game.send_harvest(edit self, plan: Plan) -> Bool {
 
 // It's none until the harvest has gone.
 pub fn Game.sent_plan(self) -> Plan? {
+  claim (result is none) == (@harvest_route is none)
+  claim if result is some(plan) {
+    1 <= plan.size <= 2 and plan.sum(trip => trip.load) == @year.harvest
+  }
+
   route = try @harvest_route
   second = @second_cart else return [Trip { load: @year.harvest, route }]
   [Trip { load: @year.harvest - second.load, route }, second]
@@ -338,6 +354,11 @@ pub fn Outcome.better_routes(self, cart: Size) -> Int {
 }
 
 pub fn Outcome.has_best_routes(self) -> Bool {
+  require @arrivals.size == @chosen.size
+  claim result == every cart, receipt in @chosen {
+    every arrived in @arrivals[cart] { arrived <= receipt.arrived }
+  }
+
   every cart in 0..@chosen.size { @better_routes(cart) == 0 }
 }
 
@@ -397,11 +418,24 @@ pub fn Game.outcome(self) -> Outcome? {
   chosen = try @sent_plan()
   open = @open_roads()
   best = try best_plan(open, @year.tolls, @year.harvest)
-  Outcome {
+  found = Outcome {
     chosen: receipts(@year.tolls, chosen),
     best: receipts(@year.tolls, best),
     arrivals: chosen.map(trip => all_arrivals(open, @year.tolls, trip.load)),
   }
+
+  prove plan_of(found.best) == best
+  proof sold_is_brought(found.best, @year.tolls, best)
+  proof sold_is_brought(found.chosen, @year.tolls, chosen)
+  prove every cart, receipt in found.chosen {
+    every other: Route {
+      if is_route(open, other) {
+        found.arrivals[cart].has(arrival(@year.tolls, other, receipt.trip.load))
+      }
+    }
+  }
+
+  found
 }
 
 spec fn is_all_there(carts: [Receipt], harvest: Load) -> Bool {
@@ -414,6 +448,12 @@ pub fn plan_brings_its_forecast(edit game: Game, plan: Plan) -> Bool {
   require game.stage() == :planning and is_plan(game.open_roads(), game.harvest(), plan)
   claim result
 
-  said = game.forecast(plan)
-  game.send_harvest(plan) and game.outcome() is some(outcome) and outcome.chosen == said
+  said = game.forecast(plan) else return false
+  if not game.send_harvest(plan) { return false }
+  outcome = game.outcome() else return false
+  prove every i in 0..plan.size { outcome.chosen[i] == said[i] } by {
+    only_receipt(outcome.chosen[i], said[i], game.year.tolls, plan[i])
+  }
+
+  outcome.chosen == said
 }

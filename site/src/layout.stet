@@ -21,7 +21,9 @@ pub type Layout {
     first + second == @harvest
   }
 
-pub fn Layout.new(harvest: Load) -> Layout { Layout { harvest, bays: [Bay { typed: "{harvest}" }] } }
+pub fn Layout.new(harvest: Load) -> Layout {
+  Layout { harvest, bays: [Bay { typed: "{harvest}" }] }
+}
 
 pub fn Layout.stops(self) -> read Route { @bays[@laying].stops }
 
@@ -40,7 +42,9 @@ pub fn Layout.turn_to(edit self, cart: Size) {
 pub fn Layout.add_cart(edit self) {
   require @bays.size == 1
   claim @bays.size == 2 and @bays[0].stops == old @bays[0].stops and @bays[1].stops.is_empty()
-  claim @bays[0].load() is some(first) and @bays[1].load() is some(second) and 0 <= first - second <= 1
+  claim @bays[0].load() is some(first)
+    and @bays[1].load() is some(second)
+    and 0 <= first - second <= 1
 
   half = @harvest / 2
   @bays[0].typed = "{@harvest - half}"
@@ -67,7 +71,11 @@ pub fn Layout.set_load(edit self, cart: Size, typed: Str) {
   claim every i, bay in @bays { bay.stops == old @bays[i].stops }
 
   @bays[cart].typed = typed
-  @bays[1 - cart].typed = if typed.to_int() is some(count) and 0 <= count <= @harvest { "{@harvest - count}" } else { "" }
+  @bays[1 - cart].typed = if typed.to_int() is some(count) and 0 <= count <= @harvest {
+    "{@harvest - count}"
+  } else {
+    ""
+  }
 }
 
 pub fn Layout.put_back(edit self, plan: Plan) {
@@ -111,9 +119,8 @@ pub fn Layout.flaw(self, roads: [Road]) -> Flaw? {
 }
 
 spec fn stands_for(bays: [Bay], plan: [Trip]) -> Bool {
-  bays.size == plan.size and every i, trip in plan {
-    bays[i].load() == trip.load and bays[i].stops == trip.route
-  }
+  bays.size == plan.size
+    and every i, trip in plan { bays[i].load() == trip.load and bays[i].stops == trip.route }
 }
 
 // What would be sent. It's none until the plan is complete.

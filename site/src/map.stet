@@ -26,8 +26,11 @@ live paid: List<List<Deduction>> =
   journey.showing?.paid else session.outcome?.chosen.map(cart => cart.steps) else []
 
 // The cart that's being watched or laid, which stands out from the other.
-live foremost: Size? =
-  if session.stage == :sold { journey.showing?.cart() } else { desk.layout.laying }
+live foremost: Size? = if session.stage == :sold {
+  journey.showing?.cart()
+} else {
+  desk.layout.laying
+}
 
 pub view RoadMap() {
   live country = session.country

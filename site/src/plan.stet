@@ -1,6 +1,6 @@
 // How the harvest is shared among the carts, and the search for the best way.
 import json { Json }
-import ./haul { Deduction, arrival, best_route, deductions }
+import ./haul { Deduction, arrival, best_route, deductions, left_after, same_left, take_alike }
 import ./roads { Road, Route, all_routes, is_route }
 import ./toll { Load, Toll }
 
@@ -31,14 +31,18 @@ fn can_leave(roads: [Road], trip: Trip) -> Bool { trip.load >= 1 and is_route(ro
 // Each cart pays every toll on its own load, whatever the other has paid.
 pub spec fn brought(tolls: [Toll], plan: [Trip]) -> Int {
   match plan {
-    [only] => arrival(tolls, only.route, only.load)
-    [first, second] =>
-      arrival(tolls, first.route, first.load) + arrival(tolls, second.route, second.load)
+    [only] => brought_by(tolls, only)
+    [first, second] => brought_by(tolls, first) + brought_by(tolls, second)
     else => 0
   }
 }
 
-pub fn total(tolls: [Toll], plan: [Trip]) -> Int {
+spec fn brought_by(tolls: [Toll], trip: Trip) -> Int {
+  is_on_map = every stop in trip.route { stop < tolls.size }
+  if is_on_map { left_after(tolls, trip.route, trip.load) } else { 0 }
+}
+
+fn total(tolls: [Toll], plan: [Trip]) -> Int {
   require 1 <= plan.size <= 2
   claim result == brought(tolls, plan)
 
@@ -76,14 +80,38 @@ pub fn best_plan(roads: [Road], tolls: [Toll], harvest: Load) -> Plan? {
 
   // A plan with the lighter cart first brings the same as its carts swapped, so it's never shown.
   for light in 1..=harvest / 2 {
+    invariant is_plan(roads, harvest, best) and lighter_load(best) < light
+    invariant best[0].load == harvest - lighter_load(best)
+    invariant every other: Plan {
+      if is_plan(roads, harvest, other) and lighter_load(other) < light {
+        is_ahead(tolls, best, other)
+      }
+    }
+
     plan: Plan = [
       try best_trip(routes, tolls, harvest - light),
       try best_trip(routes, tolls, light),
     ]
+    prove every other: Plan {
+      if is_plan(roads, harvest, other) and lighter_load(other) == light {
+        is_ahead(tolls, plan, other)
+      }
+    }
+
     if total(tolls, plan) > total(tolls, best) { best = plan }
   }
 
   best
+}
+
+// With one cart, it's the load of the one that stays at home.
+spec fn lighter_load(plan: [Trip]) -> Int {
+  if plan is [first, second] { min(first.load, second.load) } else { 0 }
+}
+
+spec fn is_ahead(tolls: [Toll], plan: [Trip], other: [Trip]) -> Bool {
+  brought(tolls, other) < brought(tolls, plan)
+    or (brought(tolls, other) == brought(tolls, plan) and comes_no_later(plan, other))
 }
 
 fn best_trip(routes: [Route], tolls: [Toll], load: Load) -> Trip? {
@@ -97,13 +125,13 @@ pub data Receipt { trip: Trip, steps: List<Deduction>, arrived: Load }
 pub spec fn is_complete(receipt: Receipt, tolls: [Toll], trip: Trip) -> Bool {
   Receipt { steps, arrived, .. } = receipt
   receipt.trip == trip
-    and arrived == arrival(tolls, trip.route, trip.load)
+    and every stop in trip.route { stop < tolls.size }
+    and arrived == left_after(tolls, trip.route, trip.load)
     and steps.size == trip.route.size
     and steps.sum(step => step.taken) + arrived == trip.load
     and every i, step in steps {
       step.village == trip.route[i]
         and step.brought == (if i == 0 { trip.load } else { steps[i - 1].left })
-        and step.village < tolls.size
         and step.taken == tolls[step.village].cut(step.brought)
         and step.left == step.brought - step.taken
     }
@@ -129,10 +157,35 @@ pub fn receipts(tolls: [Toll], plan: [Trip]) -> List<Receipt> {
   plan.map(trip => receipt(tolls, trip))
 }
 
-pub spec fn take_alike(ours: [Toll], theirs: [Toll]) -> Bool {
-  ours.size == theirs.size and every village, toll in ours { toll.matches(theirs[village]) }
+// Tolls that match have the same receipts, however they're worded.
+pub proof fn same_receipts(carts: [Receipt], ours: [Toll], theirs: [Toll], plan: [Trip]) {
+  require take_alike(ours, theirs), are_complete(carts, ours, plan)
+  claim are_complete(carts, theirs, plan)
+
+  prove every i in 0..plan.size { is_complete(carts[i], theirs, plan[i]) } by {
+    same_left(ours, theirs, plan[i].route, plan[i].load)
+  }
+}
+
+pub proof fn only_receipt(a: Receipt, b: Receipt, tolls: [Toll], trip: Trip) {
+  require is_complete(a, tolls, trip), is_complete(b, tolls, trip)
+  claim a == b
+
+  same_steps(a, b, tolls, trip, a.steps.size)
+}
+
+proof fn same_steps(a: Receipt, b: Receipt, tolls: [Toll], trip: Trip, count: Int) {
+  require is_complete(a, tolls, trip), is_complete(b, tolls, trip), 0 <= count <= a.steps.size
+  claim every i in 0..count { a.steps[i] == b.steps[i] }
+
+  if count > 0 { same_steps(a, b, tolls, trip, count - 1) }
 }
 
 pub fn plan_of(carts: [Receipt]) -> Plan { carts.map(cart => cart.trip) }
 
 pub fn sold(carts: [Receipt]) -> Int { carts.sum(cart => cart.arrived) }
+
+pub proof fn sold_is_brought(carts: [Receipt], tolls: [Toll], plan: [Trip]) {
+  require are_complete(carts, tolls, plan), 1 <= plan.size <= 2
+  claim sold(carts) == brought(tolls, plan)
+}

@@ -12,7 +12,11 @@ pub table Rosette | title: Str {
 // The most trial loads that still win Thrift. It leaves room to be sure, as detective.tests shows.
 pub fn par(game: Game) -> Int { 7 * game.notes.size }
 
-pub fn mistakes(game: Game) -> Int { game.notes.sum(note => note.refused.size) }
+pub fn mistakes(game: Game) -> Int {
+  claim (result == 0) == every note in game.notes { note.refused.is_empty() }
+
+  game.notes.sum(note => note.refused.size)
+}
 
 pub fn has_gossiped(game: Game) -> Bool { game.notes.any(note => note.gossip is not :nothing) }
 
