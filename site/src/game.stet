@@ -281,9 +281,7 @@ fn Game.forecast_total(self, plan: [Trip]) -> Int {
   require @stage() != :deducing, 1 <= plan.size <= 2
   claim result == brought(@year.tolls, plan)
 
-  said = @forecast(plan) else panic("every toll is named")
-  proof sold_is_brought(said, @year.tolls, plan)
-  sold(said)
+  sold(@forecast(plan) else panic("every toll is named"))
 }
 
 // Keeps the plan if it's complete, and forecasts more than any before it.

@@ -53,14 +53,6 @@ pub spec fn take_alike(ours: [Toll], theirs: [Toll]) -> Bool {
   ours.size == theirs.size and every village, toll in ours { toll.matches(theirs[village]) }
 }
 
-// Tolls that match leave the same, however they're worded.
-pub proof fn same_left(ours: [Toll], theirs: [Toll], stops: [Village], load: Load) {
-  require take_alike(ours, theirs), every village in stops { village < ours.size }
-  claim left_after(ours, stops, load) == left_after(theirs, stops, load)
-
-  if not stops.is_empty() { same_left(ours, theirs, stops[..stops.size - 1], load) }
-}
-
 // What would arrive by each route, in the order of `all_routes`.
 pub fn all_arrivals(roads: [Road], tolls: [Toll], load: Load) -> List<Load> {
   claim result.size == all_routes(roads).size

@@ -1,6 +1,6 @@
 // How the harvest is shared among the carts, and the search for the best way.
 import json { Json }
-import ./haul { Deduction, arrival, best_route, deductions, left_after, same_left, take_alike }
+import ./haul { Deduction, arrival, best_route, deductions, left_after, take_alike }
 import ./roads { Road, Route, all_routes, is_route }
 import ./toll { Load, Toll }
 
@@ -161,10 +161,6 @@ pub fn receipts(tolls: [Toll], plan: [Trip]) -> List<Receipt> {
 pub proof fn same_receipts(carts: [Receipt], ours: [Toll], theirs: [Toll], plan: [Trip]) {
   require take_alike(ours, theirs), are_complete(carts, ours, plan)
   claim are_complete(carts, theirs, plan)
-
-  prove every i in 0..plan.size { is_complete(carts[i], theirs, plan[i]) } by {
-    same_left(ours, theirs, plan[i].route, plan[i].load)
-  }
 }
 
 pub proof fn only_receipt(a: Receipt, b: Receipt, tolls: [Toll], trip: Trip) {

@@ -140,7 +140,6 @@ fn is_dead_end(named: [Toll?], trials: [Trial], lead: Lead) -> Bool {
     suspects.has(toll) == is_suspect(named, trials, lead.village, toll)
   }
 
-  prove every toll in suspects { not can_tell_apart(named, lead, first, toll) }
   prove every a in suspects {
     every b in suspects { not can_tell_apart(named, lead, a, b) }
   }
