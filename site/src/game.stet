@@ -5,8 +5,8 @@ import ./atlas { Region }
 import ./clues { Lead }
 import ./haul { all_arrivals, arrival, take_alike }
 import ./plan {
-  Plan, Receipt, Trip, are_complete, best_plan, brought, comes_no_later, is_plan, plan_of, receipts,
-  sold, only_receipt, same_receipts, sold_is_brought,
+  Plan, Receipt, Trip, are_complete, best_plan, brought, comes_no_later, is_plan, only_receipt,
+  plan_of, receipts, same_receipts, sold, sold_is_brought,
 }
 import ./roads { Road, Route, Village, all_routes, high_roads, is_route }
 import ./suggestion { is_eligible, suggest }
@@ -91,12 +91,11 @@ pub spec fn is_possible(game: Game) -> Bool {
     }
     and every village, note in game.notes { is_honest(note, tolls[village]) }
     and game.year.harvest >= 1
-    and is_plan_or_none(high_roads(country.roads()), game.year.harvest, game.sent_plan())
-    and is_plan_or_none(high_roads(country.roads()), game.year.harvest, game.best_so_far)
-}
-
-fn is_plan_or_none(roads: [Road], harvest: Load, plan: Plan?) -> Bool {
-  if plan is some(carts) { is_plan(roads, harvest, carts) } else { true }
+    and every kept in [game.sent_plan(), game.best_so_far] {
+      if kept is some(plan) {
+        is_plan(high_roads(country.roads()), game.year.harvest, plan)
+      }
+    }
 }
 
 // The innkeeper doesn't lie, and the right toll isn't among those that the page won't propose
@@ -123,6 +122,10 @@ pub fn Game.fits(self, region: Region) -> Bool {
     and @notes.size == region.country().sites.size
     and @trials.all(trial => is_route(roads, trial.route) and trial.is_true(@year.tolls))
     and every village in 0..@notes.size { @notes[village].is_true(@year.tolls[village]) }
+}
+
+fn is_plan_or_none(roads: [Road], harvest: Load, plan: Plan?) -> Bool {
+  if plan is some(carts) { is_plan(roads, harvest, carts) } else { true }
 }
 
 fn Trial.is_true(self, tolls: [Toll]) -> Bool { @arrived == arrival(tolls, @route, @sent) }
