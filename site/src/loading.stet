@@ -8,6 +8,7 @@ import ./plan { sold }
 import ./session
 import ./village_name { RouteName }
 import ./wording
+import ./yard { LoadedCart }
 
 pub view HarvestForm() {
   live has_two = desk.layout.bays.size == 2
@@ -20,6 +21,7 @@ pub view HarvestForm() {
 
   // This isn't a form, so that Enter in a load can't send the harvest for good.
   <div class="sending">
+    if not @has_two { <LoadedCart load={session.game.harvest()}/> }
     <button on.click={if @has_two { desk.remove_cart() } else { desk.add_cart() }}>
       if @has_two {
         <Icon name={icons.minus}/>"Remove the second cart"

@@ -102,7 +102,7 @@ view HarvestNews() {
   </div>
 }
 
-view LoadedCart(load: Load) {
+pub view LoadedCart(load: Load) {
   <svg class="heap" viewBox="-48 -72 110 76" aria-hidden="true"><Cart cargo={load}/></svg>
 }
 
