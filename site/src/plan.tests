@@ -1,6 +1,6 @@
 import ./atlas { Region }
 import ./roads { Village, high_roads }
-import ./year { draw_year }
+import ./year { Year, draw_year }
 
 fn harvest_roads(region: Region) -> List<Road> { high_roads(region.country().roads()) }
 
@@ -90,4 +90,24 @@ test "the search agrees with trying every plan, under any tolls" (
   harvest: Load,
 ) {
   if harvest > 0 { expect_best_of_all(harvest_roads(:vale), [a, b, c], harvest) }
+}
+
+// The first loads with which some pair of routes brings at least this many.
+fn splits_that_reach(region: Region, year: Year, target: Int) -> List<Int> {
+  routes = all_routes(harvest_roads(region))
+  var loads = List<Int>()
+  for load in 1..year.harvest {
+    reaches = routes.any(first => routes.any(second => {
+      total(year.tolls, [trip(load, first), trip(year.harvest - load, second)]) >= target
+    }))
+
+    if reaches { loads.push(load) }
+  }
+
+  loads
+}
+
+test "only one split brings 85 in the fen, and none brings 65 in the vale's fourth year" {
+  expect splits_that_reach(:fen, Region.fen.first_year(), 85) == [14, 85]
+  expect splits_that_reach(:vale, draw_year(Region.vale.country().roads(), 3, 4), 65).is_empty()
 }
