@@ -59,6 +59,7 @@ test "the rules open and close" {
   tab = open_tab("/")
   tab.click("Rules")
   expect tab.is_visible("Worth knowing") and tab.is_visible("Full market")
+  expect tab.has_text(css("dialog ol"), "The ledger works out each trial stop by stop")
   tab.click("Back to the road")
   expect not tab.is_visible("Worth knowing")
 }

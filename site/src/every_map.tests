@@ -3,11 +3,11 @@ import test_tabs { BrowserTab, becomes_true, css, open_tab }
 import ./atlas { Region }
 import ./country { Country }
 import ./geometry { Curve }
-import ./haul { arrival }
+import ./haul { arrival, deductions }
 import ./plan { Trip, best_plan }
 import ./player { go_through, name_all, sell_through, send, text_of }
 import ./roads { all_routes, high_roads }
-import ./toll { Load }
+import ./toll { Load, Toll }
 import ./wording { onions, sentence, sign }
 import ./year { Year, draw_year }
 
@@ -147,6 +147,12 @@ test "every map's harvest shows every deduction, in its first year and in the ne
   play_year(tab, country, draw_year(country.roads(), country.sites.size, 2))
 }
 
+fn stop_by_stop(country: Country, tolls: [Toll], trip: Trip) -> Text {
+  deductions(tolls, trip.route, trip.load)
+    .map(step => "{country.name(step.village)} {step.brought} − {step.taken} = {step.left}")
+    .join(" ")
+}
+
 test "every map's trials show what the true tolls leave, and fit those tolls once they're named" {
   set_time_limit(120s)
   region = each(Region.all)
@@ -168,9 +174,10 @@ test "every map's trials show what the true tolls leave, and fit those tolls onc
     (way, arrived) =
       (route.map(village => country.name(village)).join(" → "), arrival(tolls, route, load))
     expect text_of(tab, ".news") == "You sent {load} by {way}, and {arrived} arrived."
-    rows.push("{i + 1} {way} {load} {arrived} {load - arrived} ✓ fit")
+    row = "{i + 1} {way} {load} {arrived} {load - arrived} ✓ fit"
+    rows = [row, stop_by_stop(country, tolls, Trip { load, route })] + rows
   }
 
   name_all(tab, country, tolls)
-  expect tab.texts(css(".ledger tbody tr")) == rows.reversed()
+  expect tab.texts(css(".ledger tbody tr")) == rows
 }

@@ -8,6 +8,7 @@ import ./plan {
   Plan, Receipt, Trip, are_complete, best_plan, brought, comes_no_later, is_plan, only_receipt,
   plan_of, receipts, same_receipts, sold, sold_is_brought,
 }
+import ./reckoning { Line, reckon }
 import ./roads { Road, Route, Village, all_routes, high_roads, is_route }
 import ./suggestion { is_eligible, suggest }
 import ./toll { Kind, Load, Toll }
@@ -188,6 +189,11 @@ pub fn Game.send_trial(edit self, route: Route, load: Load) -> Trial? {
   trial = Trial { route, sent: load, arrived: arrival(@year.tolls, route, load) }
   @trials.push(trial)
   trial
+}
+
+// The trial stop by stop, which goes by what the player knows.
+pub fn Game.lines(self, trial: Trial) -> List<Line> {
+  reckon(@notes.map(note => note.named), trial.route, trial.sent, trial.arrived)
 }
 
 // Returns whether the village accepts the toll. The same mistake isn't counted twice.

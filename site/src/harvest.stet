@@ -80,13 +80,19 @@ pub view Deductions(steps: [Deduction]) {
         <span>
           <VillageName village={step.village}/>" "<small>{named_toll(step.village)}</small>
         </span>
-        <span class="sum">
-          "{step.brought} − "<span class="taken">"{step.taken}"</span>" = "<b>"{step.left}"</b>
-        </span>
+        <Sum brought={step.brought} taken={step.taken} left={step.left}/>
       </li>
     }
   </ol>
 }
+
+pub view Sum(brought: Load?, taken: Load?, left: Load?) {
+  <span class="sum">
+    "{figure(brought)} − "<span class="taken">{figure(taken)}</span>" = "<b>{figure(left)}</b>
+  </span>
+}
+
+fn figure(onions: Load?) -> Text { onions.map(count => "{count}") else "?" }
 
 // Every onion of a load, a dozen to a row. The villages take theirs from the end.
 view Crate(count: Load, steps: [Deduction]) {

@@ -21,7 +21,9 @@ view Rules() {
     <li>
       <b>"Send trial loads. "</b>
       "Pick a route and up to {cart_capacity} onions. Each village takes its cut of what the last "
-      "one left, and you learn only what arrives. A cart never visits a village twice."
+      "one left, and you learn only what arrives. A cart never visits a village twice. "
+      "The ledger works out each trial stop by stop, from what arrived and the tolls you’ve named, "
+      "and writes “?” for any figure that those leave open."
     </li>
     <li>
       <b>"Name each toll. "</b>

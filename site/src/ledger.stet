@@ -1,11 +1,13 @@
-// The table of trials, each checked against the tolls that the player has in mind.
+// The table of trials, each shown stop by stop and checked against the tolls that the player has in
+// mind.
 import extra/data_table { column }
 import ./desk
 import ./evidence { Entry }
+import ./harvest { Sum }
 import ./journey
 import ./rosette { par }
 import ./session
-import ./village_name { RouteName }
+import ./village_name { RouteName, VillageName }
 
 pub view Ledger() {
   live entries = evidence.entries(session.game.trials, desk.beliefs)
@@ -29,12 +31,22 @@ pub view Ledger() {
       <p class="blank muted">"Each trial load will be written down here."</p>
     } else {
       <data_table.Table table={@table} label="Trial loads" cards={false}>
-        view cell(entry, field) {
-          match field {
-            "route" => <RouteButton number={entry.number}/>
-            "check" => <Check entry={entry}/>
-            else => "{@table.cell_text(entry, field)}"
-          }
+        view row(index, row) {
+          <data_table.TableRow table={@table} index={index} row={row} class="trial">
+            view cell(entry, field) {
+              match field {
+                "route" => <RouteButton number={entry.number}/>
+                "check" => <Check entry={entry}/>
+                else => "{@table.cell_text(entry, field)}"
+              }
+            }
+          </data_table.TableRow>
+          // On a phone, the route's column is too narrow for these. The table counts one row for
+          // each trial, after its header, so this one shares the trial's number.
+          <tr class="stops" aria-rowindex={index + 2}>
+            <td></td>
+            <td colspan={@columns.size - 1}><Stops number={row.record.number}/></td>
+          </tr>
         }
       </data_table.Table>
     }
@@ -53,6 +65,19 @@ view RouteButton(number: Int) {
   >
     <span><RouteName route={trial.route}/></span>
   </button>
+}
+
+view Stops(number: Int) {
+  trial = session.game.trials.get(number - 1) else return
+
+  <ol aria-label="Trial {number}, stop by stop">
+    for i, line in session.game.lines(trial) key i {
+      <li>
+        <VillageName village={line.village}/>" "
+        <Sum brought={line.brought} taken={line.taken} left={line.left}/>
+      </li>
+    }
+  </ol>
 }
 
 view Check(entry: Entry) {

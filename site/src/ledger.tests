@@ -1,10 +1,10 @@
-import test_tabs { BrowserTab, css, open_tab, wait }
-import ./player { go_through, name_toll, pencil, send, text_of }
+import test_tabs { BrowserTab, css, open_blank_tab, open_tab, wait }
+import ./player { go_through, name_toll, pencil, sell_through, send, text_of }
 
 with test_tabs
 
 fn rows(tab: BrowserTab) -> List<Text> {
-  tab.texts(css(".ledger tbody :is(td, th):not(:empty)")).chunks(6).map(cells => cells.join(", "))
+  tab.texts(css(".ledger .trial :is(td, th):not(:empty)")).chunks(6).map(cells => cells.join(", "))
 }
 
 test "the ledger lists the newest trial first, and checks each against the player's tolls" {
@@ -41,4 +41,133 @@ test "the empty ledger is just its heading and one line" {
   tab = open_tab("/")
   expect text_of(tab, ".ledger > p") == "Each trial load will be written down here."
   expect tab.bounding_box(css(".ledger")).height < 100.0
+}
+
+fn lines(tab: BrowserTab) -> Text { text_of(tab, ".stops li") }
+
+test "a trial by one village shows its deduction, though nothing is named" {
+  tab = open_tab("/")
+  go_through(tab, ["Ashby"])
+  send(tab, [59])
+  expect lines(tab) == "Ashby 59 − 19 = 40"
+}
+
+test "a named toll shows what reached the next village, whatever is pencilled in for that" {
+  tab = open_tab("/")
+  name_toll(tab, "Bramley", "All above a limit", [("Limit", "50")])
+  go_through(tab, ["Bramley", "Clove"])
+  send(tab, [60])
+  expected = "Bramley 60 − 10 = 50 | Clove 50 − 4 = 46"
+  expect rows(tab) == ["1, Bramley → Clove, 60, 46, 14, –"] and lines(tab) == expected
+
+  pencil(tab, "Clove", "A flat fee", [("Fee", "7")])
+  expect text_of(tab, ".ledger .misfits") == "✗ would lose 17" and lines(tab) == expected
+}
+
+test "a named toll is worked back from the market, and sorting keeps lines with their trial" {
+  tab = open_tab("/")
+  tab.click("Leek Fen")
+  name_toll(tab, "Alder", "A flat fee", [("Fee", "9")])
+  go_through(tab, ["Bittern", "Alder"])
+  send(tab, [61])
+  expect lines(tab) == "Bittern 61 − 8 = 53 | Alder 53 − 9 = 44"
+
+  tab.click("Clear route")
+  go_through(tab, ["Alder", "Cress"])
+  send(tab, [4])
+  heavy = "1 Bittern → Alder 61 44 17 – | Bittern 61 − 8 = 53 Alder 53 − 9 = 44"
+  light = "2 Alder → Cress 4 0 4 – | Alder 4 − 4 = 0 Cress 0 − 0 = 0"
+  tab.click("Sent")
+  expect text_of(tab, ".ledger tbody tr") == "{light} | {heavy}"
+  tab.click("Sent")
+  expect text_of(tab, ".ledger tbody tr") == "{heavy} | {light}"
+}
+
+test "what passed between two unnamed tolls is kept back until one is named" {
+  tab = open_tab("/")
+  go_through(tab, ["Ashby", "Clove"])
+  send(tab, [60])
+  hidden = "Ashby 60 − ? = ? | Clove ? − ? = 37"
+  expect lines(tab) == hidden
+
+  // These are wrong, though they fit the trial.
+  pencil(tab, "Ashby", "A flat fee", [("Fee", "5")])
+  pencil(tab, "Clove", "A flat fee", [("Fee", "18")])
+  expect text_of(tab, ".ledger .fits") == "✓ fit" and lines(tab) == hidden
+
+  // These are right.
+  pencil(tab, "Ashby", "A share", [("Share", "a third")])
+  pencil(tab, "Clove", "So many per batch", [("Fee", "1"), ("Batch", "12")])
+  expect text_of(tab, ".ledger .fits") == "✓ fit" and lines(tab) == hidden
+
+  tab.click("Name this toll")
+  expect lines(tab) == "Ashby 60 − 20 = 40 | Clove 40 − 3 = 37"
+}
+
+// The page wrote this before the ledger had lines.
+const old_save = `{"last_region":"vale","games":[["vale",{"region":"vale","year":{"number":1,`
+  + `"tolls":[{"share":[3,"down"]},{"above":50},{"per_batch":[1,12,"full"]}],"harvest":72},`
+  + `"notes":[{"named":{"share":[3,"down"]},"refused":[],"gossip":"nothing"},`
+  + `{"named":{"above":50},"refused":[],"gossip":"nothing"},`
+  + `{"named":{"per_batch":[1,12,"full"]},"refused":[],"gossip":"nothing"}],`
+  + `"trials":[{"route":[0,1,2],"sent":100,"arrived":46}]}]],"past_records":[]}`
+
+fn open_save(save: Str) -> BrowserTab {
+  tab = open_blank_tab()
+  tab.store(:local, "onion-road", save)
+  tab.visit("/")
+  tab
+}
+
+test "an old save's trial has its lines, which outlast the harvest and cost no rosette" {
+  tab = open_save(old_save)
+  expected = "Ashby 100 − 33 = 67 | Bramley 67 − 17 = 50 | Clove 50 − 4 = 46"
+  expect lines(tab) == expected
+  sell_through(tab, ["Bramley", "Clove"])
+  expect text_of(tab, ".rosettes .won b") == "Thrift | Sharp eye | Best route"
+  expect text_of(tab, ".ledger header p") == "1 trial load · par 21" and lines(tab) == expected
+}
+
+test "each page of the ledger has the lines of its own trials" {
+  // Bramley takes one more onion in each of these than in the last.
+  earlier = List.filled_by(26, i => `{"route":[1],"arrived":50,"sent":` + "{51 + i}},").join("")
+  tab = open_save(old_save.replace(`"trials":[`, `"trials":[` + earlier))
+  expect tab.count(css(".stops")) == 25
+  expect tab.texts(css(".stops")).last() == "Bramley 53 − 3 = 50"
+  tab.click("Next page")
+  expect tab.texts(css(".ledger tbody tr")) == [
+    "2 Bramley 52 50 2 ✓ fit",
+    "Bramley 52 − 2 = 50",
+    "1 Bramley 51 50 1 ✓ fit",
+    "Bramley 51 − 1 = 50",
+  ]
+}
+
+test "a trial's lines fit a phone" {
+  tab = open_tab("/")
+  tab.resize(each(390, 360), 800)
+  tab.click("Garlic Marches")
+  name_toll(tab, "Bailey", "So many per batch", [("Fee", "2"), ("Batch", "15")])
+  name_toll(tab, "Corve", "The leftovers", [("Sack", "7")])
+  name_toll(tab, "Dore", "A heavy-load fee", [("Fee", "22"), ("Limit", "80")])
+  go_through(tab, ["Bailey", "Corve", "Dore", "Frith"])
+  send(tab, [120])
+  pencil(tab, "Frith", "A flat fee", [("Fee", "30")])
+  expect lines(tab)
+    == "Bailey 120 − 16 = 104 | Corve 104 − 6 = 98 | Dore 98 − 22 = 76 | Frith 76 − 12 = 64"
+  for box in ["html", ".ledger", ".ledger :has(> table)"] {
+    expect not tab.overflows_horizontally(css(box))
+  }
+}
+
+test "the ledger fits any phone, with its longest name and however it's sorted" {
+  tab = open_tab("/")
+  tab.resize(each(320, 381, 568), 640)
+  tab.click("Chive Downs")
+  go_through(tab, ["Amble", "Dewpond"])
+  send(tab, [120])
+  for column in ["Sent", "Arrived", "Lost", "No."] {
+    tab.click(column)
+    expect not tab.overflows_horizontally(css(".ledger :has(> table)"))
+  }
 }

@@ -38,7 +38,8 @@ test "two windows with carts on the road at once both reach the ledger" {
   second.click("Send a trial load")
   wait(3s)
   for tab in [first, second] {
-    expect tab.texts(css(".ledger .village-name")).sorted() == ["Ashby", "Bramley"]
+    expect tab.texts(css(".trial .village-name")).sorted() == ["Ashby", "Bramley"]
+    expect tab.texts(css(".stops li")).sorted() == ["Ashby 60 − 20 = 40", "Bramley 60 − 10 = 50"]
   }
 }
 
