@@ -3,12 +3,12 @@
 import json { Json }
 import ./atlas { Region }
 import ./clues { Lead }
-import ./haul { all_arrivals, arrival, take_alike }
+import ./haul { all_arrivals, arrival, left_after, take_alike }
 import ./plan {
   Plan, Receipt, Trip, are_complete, best_plan, brought, comes_no_later, is_plan, only_receipt,
   plan_of, receipts, same_receipts, sold, sold_is_brought,
 }
-import ./reckoning { Line, reckon }
+import ./reckoning { Line, are_named_rightly, gives_as_much, is_certain, is_true_of, reckon }
 import ./roads { Road, Route, Village, all_routes, high_roads, is_route }
 import ./suggestion { is_eligible, suggest }
 import ./toll { Kind, Load, Toll }
@@ -88,7 +88,8 @@ pub spec fn is_possible(game: Game) -> Bool {
   tolls.size == country.sites.size
     and every trial in game.trials {
       is_route(country.roads(), trial.route)
-        and trial.arrived == arrival(tolls, trial.route, trial.sent)
+        and every stop in trial.route { stop < tolls.size }
+        and trial.arrived == left_after(tolls, trial.route, trial.sent)
     }
     and every village, note in game.notes { is_honest(note, tolls[village]) }
     and game.year.harvest >= 1
@@ -193,6 +194,26 @@ pub fn Game.send_trial(edit self, route: Route, load: Load) -> Trial? {
 
 // The trial stop by stop, which goes by what the player knows.
 pub fn Game.lines(self, trial: Trial) -> List<Line> {
+  // There's a line for each stop, and every number in it is what really happened.
+  claim if is_possible(self) and @trials.has(trial) {
+    result.size == trial.route.size and every i, line in result {
+      came_in = left_after(@year.tolls, trial.route[..i], trial.sent)
+      left = left_after(@year.tolls, trial.route[..i + 1], trial.sent)
+      line.village == trial.route[i] and is_true_of(line, came_in, left)
+    }
+  }
+
+  // All that the trial and the named tolls make certain is given.
+  spec named = @notes.map(note => note.named)
+  claim every i, line in result {
+    every other: Line {
+      if is_certain(named, trial.route, trial.sent, trial.arrived, i, other) {
+        gives_as_much(line, other)
+      }
+    }
+  }
+
+  prove are_named_rightly(named, @year.tolls)
   reckon(@notes.map(note => note.named), trial.route, trial.sent, trial.arrived)
 }
 

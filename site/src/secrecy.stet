@@ -14,12 +14,13 @@ fn are_alike(a: Game, b: Game) -> Bool {
 }
 
 // This is all that the views read of a game, besides its public fields.
-pub proof fn alike_games_read_alike(a: Game, b: Game, village: Village, plan: Plan) {
+pub proof fn alike_games_read_alike(a: Game, b: Game, village: Village, plan: Plan, trial: Trial) {
   require are_alike(a, b), village < a.notes.size
   claim (a.year_number(), a.harvest(), a.stage()) == (b.year_number(), b.harvest(), b.stage())
   claim a.is_named(village) == b.is_named(village)
   claim a.official_toll(village) == b.official_toll(village)
   claim a.open_roads() == b.open_roads()
+  claim a.lines(trial) == b.lines(trial)
   claim a.lead() == b.lead()
   claim a.forecast(plan) == b.forecast(plan)
   claim a.sent_plan() == b.sent_plan()
