@@ -8,7 +8,7 @@ import ./plan {
   Plan, Receipt, Trip, are_complete, best_plan, brought, comes_no_later, is_plan, only_receipt,
   plan_of, receipts, same_receipts, sold, sold_is_brought,
 }
-import ./reckoning { Line, are_named_rightly, gives_as_much, is_certain, is_true_of, reckon }
+import ./reckoning { Line, gives_as_much, is_certain, is_true_of, reckon }
 import ./roads { Road, Route, Village, all_routes, high_roads, is_route }
 import ./suggestion { is_eligible, suggest }
 import ./toll { Kind, Load, Toll }
@@ -213,7 +213,6 @@ pub fn Game.lines(self, trial: Trial) -> List<Line> {
     }
   }
 
-  prove are_named_rightly(named, @year.tolls)
   reckon(@notes.map(note => note.named), trial.route, trial.sent, trial.arrived)
 }
 

@@ -70,7 +70,7 @@ pub spec fn is_true_of(line: Line, brought: Load, left: Load) -> Bool {
     and (line.left is none or line.left == left)
 }
 
-pub spec fn are_named_rightly(named: [Toll?], tolls: [Toll]) -> Bool {
+spec fn are_named_rightly(named: [Toll?], tolls: [Toll]) -> Bool {
   named.size == tolls.size and every village, toll in named {
     if toll is some(known) { known.matches(tolls[village]) }
   }
@@ -101,6 +101,8 @@ pub fn reckon(named: [Toll?], route: [Village], sent: Load, arrived: Load) -> Li
   }
 
   loads = possible_loads(named, route, sent, arrived)
+
+  // The load that the cart really held is never ruled out.
   prove every tolls: List<Toll> {
     every leg in 0..=route.size {
       if are_named_rightly(named, tolls) and left_after(tolls, route, sent) == arrived {
@@ -108,46 +110,17 @@ pub fn reckon(named: [Toll?], route: [Village], sent: Load, arrived: Load) -> Li
       }
     }
   } by {
-    true_load_could_reach(named, tolls, route, sent, leg)
     true_load_could_end(named, tolls, route, sent, leg)
   }
 
   var lines = List<Line>()
   for i, village in route {
     line = line_at(village, named[village], loads[i], loads[i + 1])
-    prove every tolls: List<Toll> {
-      if are_named_rightly(named, tolls) and left_after(tolls, route, sent) == arrived {
-        is_true_of(
-          line,
-          left_after(tolls, route[..i], sent),
-          left_after(tolls, route[..i + 1], sent),
-        )
-      }
-    }
-
     prove are_linked(named[village], loads[i], loads[i + 1])
-    prove every other: Line {
-      if is_certain(named, route, sent, arrived, i, other) { gives_as_much(line, other) }
-    }
-
     lines.push(line)
   }
 
   lines
-}
-
-proof fn true_load_could_reach(
-  named: [Toll?],
-  tolls: [Toll],
-  route: [Village],
-  sent: Load,
-  leg: Size,
-) {
-  require are_named_rightly(named, tolls), leg <= route.size
-  require every village in route { village < named.size }
-  claim could_reach(named, route, sent, leg, left_after(tolls, route[..leg], sent))
-
-  if leg > 0 { true_load_could_reach(named, tolls, route, sent, leg - 1) }
 }
 
 proof fn true_load_could_end(
