@@ -1,7 +1,7 @@
 .ledger :global(tr) { --row-background: var(--paper) }
 .ledger :global(:is(td, th):last-child) { padding-left: min(3vw, 32px) }
-.ledger :global(:is(td, th):nth-child(2)) { padding-left: 32px }
-.ledger :global(:is(td, th)) { min-width: 0; height: auto; padding-block: 5px }
+.ledger :global(:is(td, th):nth-child(2)) { min-width: 0; padding-left: 32px }
+.ledger :global(:is(td, th)) { height: auto; padding-block: 5px }
 .blank { margin: 2px 0 0 }
 .plain:disabled { opacity: 1 }
 
@@ -13,7 +13,7 @@
 .stops :global(.village-name) { display: inline-block; min-width: 5em }
 
 @media (max-width: 560px) {
-  .ledger :global(:is(td, th)) { padding-inline: 3px; font-size: 0.78rem }
+  .ledger :global(:is(td, th)) { min-width: 0; padding-inline: 3px; font-size: 0.78rem }
   .ledger :global(:is(td, th):nth-child(2)) { padding-left: 3px }
 }
 
