@@ -25,3 +25,28 @@ No wrong figure, panic or leak of an unnamed toll was found.
 - **Should "Suggest a route" know that limits are multiples of five?** The Rules tell the player so, and say to ask again if a route leaves them in doubt. In year 10 of Chive Downs, with Barrow and Ewell named, it suggests Barrow → Chalk → Ewell. Send 117, 106, 120, 61, 101, 109, 102 and 116. Chalk may now take all above 75, 80 or 85, and no load on that route can tell apart any of the tolls that the Rules still allow. Asking again gives the same route. In five other such dead ends, it moved on.
 - **Should "Send the harvest" be able to move under the finger?** At 390 × 844, lay Bramley → Clove in the vale, add a second cart, and scroll to the foot of the page. Pressing "Put that plan back" leaves "Send the harvest" in its place. A quick double tap is ignored, but a second tap 0.8 seconds later sends the harvest for good.
 - **Does it matter that two windows can lose a trial?** When a script made two windows send at the same instant, 21 of 24 trials were kept, with no warning. A person is unlikely to manage that.
+
+## 2027-01-09, at 6f569bf
+
+### What was tried
+
+This review looked where the one above didn't. The code hasn't changed since then, so that one's bug and questions still stand.
+
+- About 10,800 random presses, entries and reloads in Chromium, in two windows that shared a save. After each, both windows' ledger, chart, toll book and deductions were checked against the save and a separate model. All agreed.
+- Drawing every year from 2 to 1,000 on each map, in a test. A good year was always found.
+- Games played on the pages of before the last two tickets (faf4690 and e3dc7db) and then opened in today's, with the old window left open. Nothing was lost.
+- The Back button during a trial, storage that's refused outright, and a cut-short save of the pencilled tolls.
+- Changing maps with the ledger on a later page or a field half typed, and naming the last toll while a trial is out.
+- The keyboard, a held Enter, double taps on the inn's dialog, dark mode and high contrast.
+- Each village's button at seven screen sizes, and a sorted ledger of 300 trials at nine phones' widths.
+
+### Bugs
+
+No new bug was found.
+
+### For the owner to decide
+
+- **Should Enter in a pencilled number name the toll?** In a new game of the vale, send 60 by Ashby, pick "A flat fee" and type 7. The ledger already says "✗ would lose 7". Enter then makes it a wrong guess, with no question asked, and that costs the year's Sharp eye. The inn asks before it costs the same rosette, and Enter in a cart's load doesn't send the harvest.
+- **Should the second cart's stop numbers show on a phone after the harvest?** At 390 × 844, sell the vale's harvest as 50 by Bramley → Clove and 22 by Ashby → Clove. On the map, "−7" and "−1" hide the second cart's "1" and "2", and the first cart's numbers stay in view. It's the same at widths of 320 and 430, but not at 600. The verdict still lists the stops in order.
+- **Should a new map or year open at the top of the page?** At 390 × 844, "On to Leek Fen" and "Play again with new tolls" leave the page scrolled to just below the map. So the new map and its year are out of sight until the player scrolls up.
+- **Does high contrast matter?** With forced dark colors, the chart's numbers and the player's line are dim brown on black, and fainter than the grid. The open village's name is hard to read on its tab.
