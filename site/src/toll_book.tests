@@ -1,5 +1,5 @@
 import test_tabs { css, open_tab }
-import ./player { go_through, name_toll, pencil, text_of }
+import ./player { go_through, name_toll, pencil, sell_through, send, text_of }
 
 with test_tabs
 
@@ -91,4 +91,28 @@ test "a number can be typed by way of one that's out of range" {
   expect tab.value("Sack") == "1"
   tab.press("2")
   expect text_of(tab, ".sign") == "leftovers of 12s? | toll? | toll?"
+}
+
+test "Enter in a number leaves the toll pencilled, and costs no rosette" {
+  tab = open_tab("/")
+  go_through(tab, ["Ashby"])
+  send(tab, [60])
+  pencil(tab, "Ashby", "A flat fee", [("Fee", "7")])
+  tab.press("enter")
+  expect text_of(tab, ".ledger .misfits") == "✗ would lose 7" and tab.value("Fee") == "7"
+  expect tab.count(css(".refused")) == 0
+
+  pencil(tab, "Bramley", "All above a limit", [("Limit", "50")])
+  tab.press("enter")
+  expect tab.is_visible("0 of 3 named")
+  tab.press("tab")
+  expect tab.is_focused("Name this toll")
+  tab.press("enter")
+  expect text_of(tab, ".named p") == "Bramley takes everything above 50."
+
+  name_toll(tab, "Ashby", "A share", [("Share", "a third")])
+  name_toll(tab, "Clove", "So many per batch", [("Batch", "12")])
+  sell_through(tab, ["Bramley", "Clove"])
+  expect text_of(tab, ".score") == "46 of 72 reached the market"
+  expect text_of(tab, ".rosettes .won b") == "Thrift | Sharp eye | Best route"
 }
