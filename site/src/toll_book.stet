@@ -1,4 +1,5 @@
 // The book in which the player pencils in each village's toll, and then names it.
+import browser
 import icons { Icon }
 import widgets/tabs
 import widgets/toasts
@@ -74,16 +75,22 @@ view Proposal(village: Village) {
   }
 
   fn propose() {
-    toll = @draft.toll() else return
+    toll = @draft.toll() else {
+      _ = document.element("form#proposal").report_validity()
+      return
+    }
+
     if session.propose(village, toll) {
       toasts.show("{session.country.name(village)} admits it!", kind: :success, duration: 3s)
     }
   }
 
+  // Enter in a field would press a submit button, and a guess is for good, so this form has none.
   <form
+    id="proposal"
     on.input={desk.pencil(village, @draft)}
     on.change={desk.pencil(village, @draft)}
-    on.submit={propose()}
+    on.submit={}
   >
     <KindButtons
       chosen={@draft.kind}
@@ -105,7 +112,12 @@ view Proposal(village: Village) {
       }
     </p>
     <div class="row">
-      <button class="primary" disabled={@draft.kind is none or @is_refused}>
+      <button
+        type="button"
+        class="primary"
+        disabled={@draft.kind is none or @is_refused}
+        on.click={propose()}
+      >
         "Name this toll"
       </button>
       <InnButton village={village}/>

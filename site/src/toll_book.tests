@@ -29,7 +29,7 @@ test "a toll that's half filled in, or out of range, isn't put to the gatekeeper
   tab = open_tab("/")
   expect tab.is_disabled("Name this toll")
   name_toll(tab, "Bramley", "All above a limit", [("Limit", each("", "0", "120", "4.5"))])
-  expect tab.count(css(".refused")) == 0
+  expect tab.count(css(".refused")) == 0 and tab.is_focused("Limit")
   expect text_of(tab, ".sign") == "toll? | toll? | toll?"
 }
 
