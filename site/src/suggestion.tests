@@ -1,0 +1,46 @@
+import json
+import test_tabs { BrowserTab, css, open_blank_tab }
+import ./atlas { Region }
+import ./player { name_toll, send, text_of }
+import ./year { Year, draw_year }
+
+fn open_year(region: Region, year: Year) -> BrowserTab {
+  name = json.encode(region)
+  notes = json.encode(List.filled(year.tolls.size, game.Note {}))
+  saved = `{"region":` + name + `,"year":` + json.encode(year) + `,"notes":` + notes + "}"
+  tab = open_blank_tab()
+  tab.store(
+    :local,
+    "onion-road",
+    `{"last_region":` + name + `,"games":[[` + name + "," + saved + "]]}",
+  )
+  tab.visit("/")
+  tab
+}
+
+fn suggested(tab: BrowserTab) -> Text {
+  tab.click("Suggest a route")
+  text_of(tab, ".route")
+}
+
+// Chalk takes everything above a limit, which Ewell's sacks of 15 then blur.
+fn open_tenth_downs() -> BrowserTab {
+  tab = open_year(:downs, draw_year(Region.downs.country().roads(), 5, 10))
+  name_toll(tab, "Barrow", "So many per batch", [
+    ("Fee", "2"), ("Batch", "8"), ("Batches counted", "started"),
+  ])
+  name_toll(tab, "Ewell", "The leftovers", [("Sack", "15")])
+  expect suggested(tab) == "Farm → Barrow → Chalk → Ewell → Market"
+  tab
+}
+
+test "a suggestion moves on when only limits that the Rules forbid could be told apart"
+    with test_tabs {
+  tab = open_tenth_downs()
+  send(tab, [117, 106, 120, 61, 101, 109, 102, 116])
+  expect text_of(tab, ".trial td:nth-child(4)") == "75 | 75 | 75 | 75 | 45 | 75 | 75 | 75"
+  for _ in 0..2 {
+    expect suggested(tab) == "Farm → Barrow → Ewell → Dewpond → Market"
+    tab.reload()
+  }
+}
