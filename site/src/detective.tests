@@ -34,9 +34,9 @@ fn most_telling_load(game: Game, lead: Lead, suspects: [Toll]) -> Load {
   best else panic("no load tells the suspects apart")
 }
 
-// The tolls that fit every trial on which the village's was the only unknown one.
+// The tolls that the Rules allow, and that fit every trial on which this was the only unknown one.
 fn suspects_for(game: Game, village: Village) -> List<Toll> {
-  var suspects = all_tolls()
+  var suspects = all_tolls().filter(toll => toll.has_round_limit())
   for trial in game.trials {
     if trial.route.filter(stop => not game.is_named(stop)) != [village] { continue }
     lead = Lead { village, route: copy trial.route }
@@ -59,7 +59,7 @@ fn follow(edit game: Game, lead: Lead) {
 test "reasoning alone names every toll within par" {
   set_time_limit(120s)
   var game = Game(each(Region.all))
-  for _ in 0..8 {
+  for _ in 0..10 {
     while game.lead() is some(lead) { follow(edit game, lead) }
     expect game.stage() == :planning
     expect game.trials.size <= par(game)

@@ -1,6 +1,6 @@
 // Suggests a route from what the player knows. Throughout, `named` has each village's toll if it's
 // been named, and nothing here sees the others.
-import ./clues { Lead, arrive_alike, is_telling, shortest_first }
+import ./clues { Lead, arrive_alike, shortest_first }
 import ./evidence { expected_arrival }
 import ./game { Trial }
 import ./haul { left_after }
@@ -12,7 +12,11 @@ import ./toll { Load, Toll, cart_capacity }
 pub spec fn could_be(tolls: [Toll], named: [Toll?], trials: [Trial]) -> Bool {
   tolls.size == named.size
     and every village, belief in named {
-      if belief is some(toll) { toll.matches(tolls[village]) }
+      if belief is some(toll) {
+        toll.matches(tolls[village])
+      } else {
+        tolls[village].has_round_limit()
+      }
     }
     and every trial in trials {
       every stop in trial.route { stop < tolls.size }
@@ -35,7 +39,7 @@ spec fn supposed(named: [Toll?], village: Village, toll: Toll, route: Route, loa
 }
 
 spec fn is_suspect(named: [Toll?], trials: [Trial], village: Village, toll: Toll) -> Bool {
-  village < named.size and every trial in trials {
+  village < named.size and toll.has_round_limit() and every trial in trials {
     expected = supposed(named, village, toll, trial.route, trial.sent)
     expected is none or expected == trial.arrived
   }
@@ -67,6 +71,16 @@ spec fn is_promising(named: [Toll?], trials: [Trial], lead: Lead) -> Bool {
   }
 }
 
+// Whether trials on the lead's route could rule out every wrong answer that's still open.
+spec fn could_settle(tolls: [Toll], named: [Toll?], trials: [Trial], lead: Lead) -> Bool {
+  lead.village < tolls.size and every suspect: Toll {
+    if is_suspect(named, trials, lead.village, suspect)
+        and arrive_alike(tolls, lead, suspect, tolls[lead.village]) {
+      suspect.matches(tolls[lead.village])
+    }
+  }
+}
+
 pub spec fn is_eligible(roads: [Road], named: [Toll?], trials: [Trial], lead: Lead) -> Bool {
   is_route(roads, lead.route) and has_one_unknown(named, lead) and is_promising(named, trials, lead)
 }
@@ -87,7 +101,7 @@ pub fn suggest(roads: [Road], named: [Toll?], trials: [Trial]) -> Lead? {
       if could_be(tolls, named, trials)
           and is_route(roads, other.route)
           and has_one_unknown(named, other)
-          and is_telling(tolls, other) {
+          and could_settle(tolls, named, trials, other) {
         result is some(lead) and lead.route.size <= other.route.size
       }
     }
@@ -107,7 +121,7 @@ pub fn suggest(roads: [Road], named: [Toll?], trials: [Trial]) -> Lead? {
         if could_be(tolls, named, trials)
             and is_route(roads, other.route)
             and has_one_unknown(named, other)
-            and is_telling(tolls, other) {
+            and could_settle(tolls, named, trials, other) {
           routes.has(other.route) and not routes[..at].has(other.route)
         }
       }
@@ -128,7 +142,7 @@ fn is_dead_end(named: [Toll?], trials: [Trial], lead: Lead) -> Bool {
   claim result == not is_promising(named, trials, lead)
   claim every tolls: List<Toll> {
     if result and could_be(tolls, named, trials) and has_one_unknown(named, lead) {
-      not is_telling(tolls, lead)
+      not could_settle(tolls, named, trials, lead)
     }
   }
 

@@ -42,6 +42,14 @@ pub fn Toll.kind(self) -> Kind {
   }
 }
 
+// The Rules promise this of every village's toll, though a player may propose any limit.
+pub fn Toll.has_round_limit(self) -> Bool {
+  match self {
+    :above(limit) | :heavy(_, limit) => limit % 5 == 0
+    else => true
+  }
+}
+
 // How many onions the village takes from a load.
 pub fn Toll.cut(self, load: Load) -> Load {
   claim result <= load

@@ -17,6 +17,7 @@ pub fn draw_year(roads: [Road], village_count: Size, number: Int) -> Year {
   require village_count <= hat.size
   claim is_good_puzzle(roads, result)
   claim result.number == number and result.tolls.size == village_count and result.harvest >= 1
+  claim every toll in result.tolls { toll.has_round_limit() }
 
   var rng = random.stream(number, village_count)
   for _ in 0..1000 {
