@@ -146,8 +146,10 @@ fn is_dead_end(named: [Toll?], trials: [Trial], lead: Lead) -> Bool {
     }
   }
 
-  suspects = all_tolls().filter(suspect => fits_trials(named, trials, lead.village, suspect))
-  first = suspects.first() else panic("the true toll fits every trial")
+  suspects = all_tolls().filter(suspect => is_allowed(named, trials, lead.village, suspect))
+
+  // Nothing fits if a save was edited to hold a limit that the Rules don't allow.
+  first = suspects.first() else return false
   if not suspects.all(other => look_alike(named, lead, first, other)) { return false }
 
   prove every toll: Toll {
@@ -177,14 +179,18 @@ fn is_dead_end(named: [Toll?], trials: [Trial], lead: Lead) -> Bool {
   not suspects.all(other => other.matches(first))
 }
 
-// A trial that met another unknown toll rules nothing out.
-fn fits_trials(named: [Toll?], trials: [Trial], village: Village, suspect: Toll) -> Bool {
+// Whether the Rules and the trials allow this toll. A trial that met another unknown one rules
+// nothing out.
+fn is_allowed(named: [Toll?], trials: [Trial], village: Village, suspect: Toll) -> Bool {
   require village < named.size
   claim result == is_suspect(named, trials, village, suspect)
   claim every tolls: List<Toll> {
-    if could_be(tolls, named, trials) and suspect == tolls[village] { result }
+    if could_be(tolls, named, trials) and named[village] is none and suspect == tolls[village] {
+      result
+    }
   }
 
+  if not suspect.has_round_limit() { return false }
   beliefs = suppose(named, village, suspect)
   trials.all(trial => {
     expected = expected_arrival(beliefs, trial.route, trial.sent)

@@ -1,8 +1,10 @@
 import json
-import test_tabs { BrowserTab, css, open_blank_tab }
+import test_tabs { BrowserTab, open_blank_tab }
 import ./atlas { Region }
-import ./player { name_toll, send, text_of }
+import ./player { go_through, name_toll, pencil_toll, send, text_of }
 import ./year { Year, draw_year }
+
+with test_tabs
 
 fn open_year(region: Region, year: Year) -> BrowserTab {
   name = json.encode(region)
@@ -34,8 +36,7 @@ fn open_tenth_downs() -> BrowserTab {
   tab
 }
 
-test "a suggestion moves on when only limits that the Rules forbid could be told apart"
-    with test_tabs {
+test "a suggestion moves on when only limits that the Rules forbid could be told apart" {
   tab = open_tenth_downs()
   send(tab, [117, 106, 120, 61, 101, 109, 102, 116])
   expect text_of(tab, ".trial td:nth-child(4)") == "75 | 75 | 75 | 75 | 45 | 75 | 75 | 75"
@@ -43,4 +44,18 @@ test "a suggestion moves on when only limits that the Rules forbid could be told
     expect suggested(tab) == "Farm → Barrow → Ewell → Dewpond → Market"
     tab.reload()
   }
+}
+
+test "a save that's edited to hold another limit still gets suggestions, and can be solved" {
+  toll = each(Toll.above(52), Toll.heavy(9, 52))
+  tab = open_year(:vale, Year { number: 1, tolls: [toll, :flat(4), :flat(5)], harvest: 72 })
+  go_through(tab, ["Ashby"])
+
+  // No toll that the Rules allow fits all of these.
+  send(tab, [52, 53, 120])
+  tab.click("Clear route")
+  expect suggested(tab) == "Farm → Ashby → Market"
+  pencil_toll(tab, "Ashby", toll)
+  tab.click("Name this toll")
+  expect suggested(tab) == "Farm → Bramley → Market"
 }

@@ -33,6 +33,14 @@ test "a toll that's half filled in, or out of range, isn't put to the gatekeeper
   expect text_of(tab, ".sign") == "toll? | toll? | toll?"
 }
 
+test "a limit that the Rules rule out can still be pencilled and proposed" {
+  tab = open_tab("/")
+  pencil(tab, "Bramley", "All above a limit", [("Limit", "52")])
+  expect text_of(tab, ".sign") == "toll? | all above 52? | toll?"
+  tab.click("Name this toll")
+  expect text_of(tab, ".refused") == "Refused: all above 52"
+}
+
 test "each village keeps its own pencilled toll, until it's rubbed out" {
   tab = open_tab("/")
   pencil(tab, "Ashby", "A flat fee", [("Fee", "7")])
