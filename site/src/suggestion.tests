@@ -59,3 +59,22 @@ test "a save that's edited to hold another limit still gets suggestions, and can
   tab.click("Name this toll")
   expect suggested(tab) == "Farm → Bramley → Market"
 }
+
+// Of the limits, 75, 80 and 85 fit this trial, and every load on the route arrives the same for
+// each.
+test "a suggestion moves on when only kinds that the innkeeper has ruled out could be told apart" {
+  tab = open_tenth_downs()
+  send(tab, [120])
+  expect suggested(tab) == "Farm → Barrow → Chalk → Ewell → Market"
+  for label in ["Ask at the inn", "Tell me"] { tab.click(label) }
+  expect text_of(tab, ".gossip").contains("All above a limit")
+  expect suggested(tab) == "Farm → Barrow → Ewell → Dewpond → Market"
+}
+
+test "a suggestion moves on when only a toll that's been refused could be told apart" {
+  tab = open_tenth_downs()
+  send(tab, [117, 106, 120, 61, 101, 109, 102])
+  expect suggested(tab) == "Farm → Barrow → Chalk → Ewell → Market"
+  name_toll(tab, "Chalk", "A heavy-load fee", [("Fee", "12"), ("Limit", "85")])
+  expect suggested(tab) == "Farm → Barrow → Ewell → Dewpond → Market"
+}
