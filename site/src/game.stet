@@ -102,7 +102,7 @@ pub spec fn is_possible(game: Game) -> Bool {
 
 // The innkeeper doesn't lie, and the right toll isn't among those that the page won't propose
 // again.
-spec fn is_honest(note: Note, toll: Toll) -> Bool {
+pub spec fn is_honest(note: Note, toll: Toll) -> Bool {
   (note.gossip == :nothing or note.gossip == :kind(toll.kind()) or note.gossip == :everything(toll))
     and every refused in note.refused { not refused.matches(toll) }
 }
@@ -273,15 +273,14 @@ pub fn Game.lead(self) -> Lead? {
   }
 
   // It's the shortest that's eligible, and it's none only if no route is.
-  spec named = @notes.map(note => note.named)
-  claim if result is some(lead) { is_eligible(@open_roads(), named, @trials, lead) }
+  claim if result is some(lead) { is_eligible(@open_roads(), @notes, @trials, lead) }
   claim every other: Lead {
-    if is_eligible(@open_roads(), named, @trials, other) {
+    if is_eligible(@open_roads(), @notes, @trials, other) {
       result is some(lead) and lead.route.size <= other.route.size
     }
   }
 
-  suggest(@open_roads(), @notes.map(note => note.named), @trials)
+  suggest(@open_roads(), @notes, @trials)
 }
 
 // The tolls in the player's own words. It's none until they've all been named.

@@ -1,21 +1,21 @@
-// Suggests a route from what the player knows. Throughout, `named` has each village's toll if it's
-// been named, and nothing here sees the others.
+// Suggests a route from what the player knows. Throughout, `notes` has what they've learned of
+// each village, and nothing here sees an unnamed toll.
 import ./clues { Lead, arrive_alike, shortest_first }
 import ./evidence { expected_arrival }
-import ./game { Trial }
+import ./game { Note, Trial, is_honest }
 import ./haul { left_after }
 import ./roads { Road, Route, Village, is_route }
 import ./suspects { all_tolls }
 import ./toll { Load, Toll, cart_capacity }
 
 // Whether these could be the true tolls, for all that the player knows.
-pub spec fn could_be(tolls: [Toll], named: [Toll?], trials: [Trial]) -> Bool {
-  tolls.size == named.size
-    and every village, belief in named {
-      if belief is some(toll) {
+pub spec fn could_be(tolls: [Toll], notes: [Note], trials: [Trial]) -> Bool {
+  tolls.size == notes.size
+    and every village, note in notes {
+      if note.named is some(toll) {
         toll.matches(tolls[village])
       } else {
-        tolls[village].has_round_limit()
+        tolls[village].has_round_limit() and is_honest(note, tolls[village])
       }
     }
     and every trial in trials {
@@ -25,38 +25,41 @@ pub spec fn could_be(tolls: [Toll], named: [Toll?], trials: [Trial]) -> Bool {
 }
 
 // Whether the lead's village is the one unknown on its route.
-pub spec fn has_one_unknown(named: [Toll?], lead: Lead) -> Bool {
+pub spec fn has_one_unknown(notes: [Note], lead: Lead) -> Bool {
   lead.route.has(lead.village) and every stop in lead.route {
-    stop < named.size and (named[stop] is none) == (stop == lead.village)
+    stop < notes.size and (notes[stop].named is none) == (stop == lead.village)
   }
 }
 
 // What would arrive if the village took this toll. It's none if another toll is unknown.
-spec fn supposed(named: [Toll?], village: Village, toll: Toll, route: Route, load: Load) -> Load? {
-  require village < named.size
+spec fn supposed(notes: [Note], village: Village, toll: Toll, route: Route, load: Load) -> Load? {
+  require village < notes.size
 
-  expected_arrival(named.with_item_at(village, toll), route, load)
+  expected_arrival(notes.map(note => note.named).with_item_at(village, toll), route, load)
 }
 
-spec fn is_suspect(named: [Toll?], trials: [Trial], village: Village, toll: Toll) -> Bool {
-  village < named.size and toll.has_round_limit() and every trial in trials {
-    expected = supposed(named, village, toll, trial.route, trial.sent)
-    expected is none or expected == trial.arrived
+spec fn is_suspect(notes: [Note], trials: [Trial], village: Village, toll: Toll) -> Bool {
+  village < notes.size
+    and toll.has_round_limit()
+    and is_honest(notes[village], toll)
+    and every trial in trials {
+      expected = supposed(notes, village, toll, trial.route, trial.sent)
+      expected is none or expected == trial.arrived
+    }
+}
+
+spec fn can_tell_apart(notes: [Note], lead: Lead, a: Toll, b: Toll) -> Bool {
+  lead.village < notes.size and any load: Load {
+    supposed(notes, lead.village, a, lead.route, load)
+      != supposed(notes, lead.village, b, lead.route, load)
   }
 }
 
-spec fn can_tell_apart(named: [Toll?], lead: Lead, a: Toll, b: Toll) -> Bool {
-  lead.village < named.size and any load: Load {
-    supposed(named, lead.village, a, lead.route, load)
-      != supposed(named, lead.village, b, lead.route, load)
-  }
-}
-
-// Whether the trials have settled the lead's toll, or some load on its route could tell more.
-spec fn is_promising(named: [Toll?], trials: [Trial], lead: Lead) -> Bool {
+// Whether the lead's toll is settled, or some load on its route could tell more.
+spec fn is_promising(notes: [Note], trials: [Trial], lead: Lead) -> Bool {
   is_settled = every a: Toll {
     every b: Toll {
-      if is_suspect(named, trials, lead.village, a) and is_suspect(named, trials, lead.village, b) {
+      if is_suspect(notes, trials, lead.village, a) and is_suspect(notes, trials, lead.village, b) {
         a.matches(b)
       }
     }
@@ -64,33 +67,33 @@ spec fn is_promising(named: [Toll?], trials: [Trial], lead: Lead) -> Bool {
 
   is_settled or any a: Toll {
     any b: Toll {
-      is_suspect(named, trials, lead.village, a)
-        and is_suspect(named, trials, lead.village, b)
-        and can_tell_apart(named, lead, a, b)
+      is_suspect(notes, trials, lead.village, a)
+        and is_suspect(notes, trials, lead.village, b)
+        and can_tell_apart(notes, lead, a, b)
     }
   }
 }
 
 // Whether trials on the lead's route could rule out every wrong answer that's still open.
-spec fn could_settle(tolls: [Toll], named: [Toll?], trials: [Trial], lead: Lead) -> Bool {
+spec fn could_settle(tolls: [Toll], notes: [Note], trials: [Trial], lead: Lead) -> Bool {
   lead.village < tolls.size and every suspect: Toll {
-    if is_suspect(named, trials, lead.village, suspect)
+    if is_suspect(notes, trials, lead.village, suspect)
         and arrive_alike(tolls, lead, suspect, tolls[lead.village]) {
       suspect.matches(tolls[lead.village])
     }
   }
 }
 
-pub spec fn is_eligible(roads: [Road], named: [Toll?], trials: [Trial], lead: Lead) -> Bool {
-  is_route(roads, lead.route) and has_one_unknown(named, lead) and is_promising(named, trials, lead)
+pub spec fn is_eligible(roads: [Road], notes: [Note], trials: [Trial], lead: Lead) -> Bool {
+  is_route(roads, lead.route) and has_one_unknown(notes, lead) and is_promising(notes, trials, lead)
 }
 
 // The shortest route that has just one unknown toll, and that isn't a dead end.
-pub fn suggest(roads: [Road], named: [Toll?], trials: [Trial]) -> Lead? {
-  claim if result is some(lead) { is_route(roads, lead.route) and has_one_unknown(named, lead) }
-  claim if result is some(lead) { is_eligible(roads, named, trials, lead) }
+pub fn suggest(roads: [Road], notes: [Note], trials: [Trial]) -> Lead? {
+  claim if result is some(lead) { is_route(roads, lead.route) and has_one_unknown(notes, lead) }
+  claim if result is some(lead) { is_eligible(roads, notes, trials, lead) }
   claim every other: Lead {
-    if is_eligible(roads, named, trials, other) {
+    if is_eligible(roads, notes, trials, other) {
       result is some(lead) and lead.route.size <= other.route.size
     }
   }
@@ -98,10 +101,10 @@ pub fn suggest(roads: [Road], named: [Toll?], trials: [Trial]) -> Lead? {
   // While some route could settle a toll, there's always a suggestion, and it's no longer.
   claim every tolls: List<Toll> {
     every other: Lead {
-      if could_be(tolls, named, trials)
+      if could_be(tolls, notes, trials)
           and is_route(roads, other.route)
-          and has_one_unknown(named, other)
-          and could_settle(tolls, named, trials, other) {
+          and has_one_unknown(notes, other)
+          and could_settle(tolls, notes, trials, other) {
         result is some(lead) and lead.route.size <= other.route.size
       }
     }
@@ -111,65 +114,65 @@ pub fn suggest(roads: [Road], named: [Toll?], trials: [Trial]) -> Lead? {
   for at, route in routes {
     // No route that's eligible, or that could settle a toll, has been passed over.
     invariant every other: Lead {
-      if is_eligible(roads, named, trials, other) {
+      if is_eligible(roads, notes, trials, other) {
         routes.has(other.route) and not routes[..at].has(other.route)
       }
     }
 
     invariant every tolls: List<Toll> {
       every other: Lead {
-        if could_be(tolls, named, trials)
+        if could_be(tolls, notes, trials)
             and is_route(roads, other.route)
-            and has_one_unknown(named, other)
-            and could_settle(tolls, named, trials, other) {
+            and has_one_unknown(notes, other)
+            and could_settle(tolls, notes, trials, other) {
           routes.has(other.route) and not routes[..at].has(other.route)
         }
       }
     }
 
-    village = route.first_where(stop => named[stop] is none) else continue
-    if route.any(stop => named[stop] is none and stop != village) { continue }
+    village = route.first_where(stop => notes[stop].named is none) else continue
+    if route.any(stop => notes[stop].named is none and stop != village) { continue }
     lead = Lead { village, route: copy route }
-    if not is_dead_end(named, trials, lead) { return lead }
+    if not is_dead_end(notes, trials, lead) { return lead }
   }
 
   none
 }
 
 // Whether the trials leave the toll in doubt, and no load on this route could lessen that.
-fn is_dead_end(named: [Toll?], trials: [Trial], lead: Lead) -> Bool {
-  require lead.village < named.size
-  claim result == not is_promising(named, trials, lead)
+fn is_dead_end(notes: [Note], trials: [Trial], lead: Lead) -> Bool {
+  require lead.village < notes.size
+  claim result == not is_promising(notes, trials, lead)
   claim every tolls: List<Toll> {
-    if result and could_be(tolls, named, trials) and has_one_unknown(named, lead) {
-      not could_settle(tolls, named, trials, lead)
+    if result and could_be(tolls, notes, trials) and has_one_unknown(notes, lead) {
+      not could_settle(tolls, notes, trials, lead)
     }
   }
 
-  suspects = all_tolls().filter(suspect => is_allowed(named, trials, lead.village, suspect))
+  suspects = all_tolls().filter(suspect => is_allowed(notes, trials, lead.village, suspect))
 
   // Nothing fits if a save was edited to hold a limit that the Rules don't allow.
   first = suspects.first() else return false
-  if not suspects.all(other => look_alike(named, lead, first, other)) { return false }
+  if not suspects.all(other => look_alike(notes, lead, first, other)) { return false }
 
   prove every toll: Toll {
-    suspects.has(toll) == is_suspect(named, trials, lead.village, toll)
+    suspects.has(toll) == is_suspect(notes, trials, lead.village, toll)
   }
 
   prove every a in suspects {
-    every b in suspects { not can_tell_apart(named, lead, a, b) }
+    every b in suspects { not can_tell_apart(notes, lead, a, b) }
   }
 
   // The true toll is among the suspects, so each of them could pass for it.
   prove every tolls: List<Toll> {
-    if could_be(tolls, named, trials) and has_one_unknown(named, lead) {
+    if could_be(tolls, notes, trials) and has_one_unknown(notes, lead) {
       suspects.has(tolls[lead.village]) and arrive_alike(tolls, lead, first, tolls[lead.village])
     }
   }
 
   prove every tolls: List<Toll> {
     every other in suspects {
-      if could_be(tolls, named, trials) and has_one_unknown(named, lead) {
+      if could_be(tolls, notes, trials) and has_one_unknown(notes, lead) {
         arrive_alike(tolls, lead, first, other)
           and arrive_alike(tolls, lead, other, tolls[lead.village])
       }
@@ -181,17 +184,19 @@ fn is_dead_end(named: [Toll?], trials: [Trial], lead: Lead) -> Bool {
 
 // Whether the Rules and the trials allow this toll. A trial that met another unknown one rules
 // nothing out.
-fn is_allowed(named: [Toll?], trials: [Trial], village: Village, suspect: Toll) -> Bool {
-  require village < named.size
-  claim result == is_suspect(named, trials, village, suspect)
+fn is_allowed(notes: [Note], trials: [Trial], village: Village, suspect: Toll) -> Bool {
+  require village < notes.size
+  claim result == is_suspect(notes, trials, village, suspect)
   claim every tolls: List<Toll> {
-    if could_be(tolls, named, trials) and named[village] is none and suspect == tolls[village] {
+    if could_be(tolls, notes, trials)
+        and notes[village].named is none
+        and suspect == tolls[village] {
       result
     }
   }
 
   if not suspect.has_round_limit() { return false }
-  beliefs = suppose(named, village, suspect)
+  beliefs = suppose(notes, village, suspect)
   trials.all(trial => {
     expected = expected_arrival(beliefs, trial.route, trial.sent)
     expected is none or expected == trial.arrived
@@ -199,23 +204,23 @@ fn is_allowed(named: [Toll?], trials: [Trial], village: Village, suspect: Toll) 
 }
 
 // Whether every load on the route would arrive the same, whichever of the two was the toll.
-fn look_alike(named: [Toll?], lead: Lead, a: Toll, b: Toll) -> Bool {
-  require lead.village < named.size
-  claim result == not can_tell_apart(named, lead, a, b)
+fn look_alike(notes: [Note], lead: Lead, a: Toll, b: Toll) -> Bool {
+  require lead.village < notes.size
+  claim result == not can_tell_apart(notes, lead, a, b)
   claim every tolls: List<Toll> {
-    if result and could_be(tolls, named, []) and has_one_unknown(named, lead) {
+    if result and could_be(tolls, notes, []) and has_one_unknown(notes, lead) {
       arrive_alike(tolls, lead, a, b)
     }
   }
 
-  (with_a, with_b) = (suppose(named, lead.village, a), suppose(named, lead.village, b))
+  (with_a, with_b) = (suppose(notes, lead.village, a), suppose(notes, lead.village, b))
   every load in 0..=cart_capacity {
     expected_arrival(with_a, lead.route, load) == expected_arrival(with_b, lead.route, load)
   }
 }
 
-fn suppose(named: [Toll?], village: Village, suspect: Toll) -> List<Toll?> {
-  var beliefs: List<Toll?> = copy named
+fn suppose(notes: [Note], village: Village, suspect: Toll) -> List<Toll?> {
+  var beliefs = notes.map(note => note.named)
   beliefs[village] = suspect
   beliefs
 }
