@@ -132,7 +132,7 @@ fn is_plan_or_none(roads: [Road], harvest: Load, plan: Plan?) -> Bool {
 
 fn Trial.is_true(self, tolls: [Toll]) -> Bool { @arrived == arrival(tolls, @route, @sent) }
 
-fn Note.is_true(self, toll: Toll) -> Bool {
+pub fn Note.is_true(self, toll: Toll) -> Bool {
   not @has_refused(toll) and match @gossip {
     :nothing => true
     :kind(kind) => kind == toll.kind()

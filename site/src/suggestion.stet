@@ -139,7 +139,7 @@ pub fn suggest(roads: [Road], notes: [Note], trials: [Trial]) -> Lead? {
   none
 }
 
-// Whether the trials leave the toll in doubt, and no load on this route could lessen that.
+// Whether the toll is in doubt, and no load on this route could lessen that.
 fn is_dead_end(notes: [Note], trials: [Trial], lead: Lead) -> Bool {
   require lead.village < notes.size
   claim result == not is_promising(notes, trials, lead)
@@ -182,8 +182,8 @@ fn is_dead_end(notes: [Note], trials: [Trial], lead: Lead) -> Bool {
   not suspects.all(other => other.matches(first))
 }
 
-// Whether the Rules and the trials allow this toll. A trial that met another unknown one rules
-// nothing out.
+// Whether the Rules, the notes and the trials allow this toll. A trial that met another unknown one
+// rules nothing out.
 fn is_allowed(notes: [Note], trials: [Trial], village: Village, suspect: Toll) -> Bool {
   require village < notes.size
   claim result == is_suspect(notes, trials, village, suspect)
@@ -195,7 +195,7 @@ fn is_allowed(notes: [Note], trials: [Trial], village: Village, suspect: Toll) -
     }
   }
 
-  if not suspect.has_round_limit() { return false }
+  if not suspect.has_round_limit() or not notes[village].is_true(suspect) { return false }
   beliefs = suppose(notes, village, suspect)
   trials.all(trial => {
     expected = expected_arrival(beliefs, trial.route, trial.sent)
