@@ -1,8 +1,18 @@
 // The steps that the page tests share.
-import test_tabs { BrowserTab, css, open_tab, wait }
+import test_tabs { BrowserTab, css, open_blank_tab, open_tab, wait }
 import ./atlas { Region }
 import ./country { Country }
 import ./toll { Toll }
+
+pub fn open_window(width: Int, height: Int, has_touch: Bool) -> BrowserTab {
+  tab = open_blank_tab()
+  if has_touch { tab.add_touch_screen() }
+  tab.resize(width, height)
+  tab.visit("/")
+  tab
+}
+
+pub fn scroll_to_foot(tab: BrowserTab) { tab.scroll_by(css(".ledger h2"), 0.0, 5000.0) }
 
 pub fn go_through(tab: BrowserTab, names: [Str]) {
   for name in names { tab.click("Go through {name}") }

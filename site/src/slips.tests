@@ -1,6 +1,9 @@
 // A guess and the harvest can't be taken back, so no slip of the hand may make either.
-import test_tabs { BrowserTab, css, open_tab }
-import ./player { lay_two_carts, open_at_harvest, pencil }
+import test_tabs { BrowserTab, css, open_tab, wait }
+import ./player {
+  go_through, lay_two_carts, name_the_vale, open_at_harvest, open_window, pencil, scroll_to_foot,
+  text_of,
+}
 import ./toll { Kind }
 import ./wording
 
@@ -38,4 +41,50 @@ test "Enter in a field never sends the harvest" {
   expect_enter_saves_nothing(tab)
   tab.press_in("Send the harvest", "enter")
   expect tab.is_visible("On the road")
+}
+
+// Taps a point of the window, whatever is there by now.
+fn tap_at(tab: BrowserTab, x: F64, y: F64) {
+  tab.finger_down(css("html"), x, y - tab.bounding_box(css("html")).y)
+  tab.finger_up()
+  wait(2s)
+}
+
+// Gives the middle of the button, with the page scrolled as far down as keeps it in view.
+fn lowest_spot(tab: BrowserTab, label: Str) -> (F64, F64) {
+  scroll_to_foot(tab)
+  tab.scroll_by(css(".ledger h2"), 0.0, min(tab.bounding_box(label).y, 0.0))
+  box = tab.bounding_box(label)
+  (box.x + box.width / 2.0, box.y + box.height / 2.0)
+}
+
+test "a second tap where Put that plan back was doesn't send the harvest" {
+  tab = open_window(390, 844, true)
+  name_the_vale(tab)
+  go_through(tab, ["Bramley", "Clove"])
+  tab.tap("Add a second cart")
+  wait(5s)
+  (x, y) = lowest_spot(tab, "Put that plan back")
+  tap_at(tab, x, y)
+  expect text_of(tab, ".cart-heading") == "One cart with 72 onions"
+  expect text_of(tab, ".news") == "Forecast: 46 of 72"
+  tap_at(tab, x, y)
+  expect tab.is_visible("Harvest time")
+  tab.tap("Send the harvest")
+  expect tab.is_visible("On the road")
+}
+
+test "nor does a second tap after removing or adding a cart" {
+  tab = open_window(390, 844, true)
+  name_the_vale(tab)
+  lay_two_carts(tab, 50, ["Bramley", "Clove"], ["Ashby", "Clove"])
+  expect text_of(tab, ".news") == "Forecast: 46 + 14 = 60 of 72"
+  label = each("Remove the second cart", "Add a second cart")
+  if label == "Add a second cart" { tab.tap("Remove the second cart") }
+  wait(5s)
+  (x, y) = lowest_spot(tab, label)
+  tap_at(tab, x, y)
+  expect not tab.is_visible(label)
+  tap_at(tab, x, y)
+  expect tab.is_visible("Harvest time")
 }
