@@ -88,3 +88,31 @@ test "nor does a second tap after removing or adding a cart" {
   tap_at(tab, x, y)
   expect tab.is_visible("Harvest time")
 }
+
+// The page only scrolls up and down. So if the buttons that change the plan are always to one side
+// of Send, in every shape of plan, it can never come to where one of them was.
+test "Send the harvest is never above or below a button that rearranges the carts" {
+  set_time_limit(120s)
+  tab = open_window(390, 844, each(true, false))
+  name_the_vale(tab)
+  widths = [320, 390, 568, 768, 981, 1100, 1280]
+  var send_starts = Map<Int, F64>(), others_end = Map<Int, F64>()
+  for label in [
+    "Add a second cart", "Go through Bramley", "Remove the second cart", "Go through Ashby",
+    "Go through Clove", "Add a second cart", "Go through Bramley", "Go through Clove",
+  ] {
+    tab.click(label)
+    for width in widths {
+      tab.resize(width, 844)
+      send = tab.bounding_box("Send the harvest")
+      send_starts[width] = min(send_starts.get(width) else send.x, send.x)
+      for box in tab.bounding_boxes(css(":is(.sending, .so-far) button:not(.primary)")) {
+        others_end[width] = max(others_end.get(width) else 0.0, box.x + box.width)
+      }
+    }
+  }
+
+  // The gap allows for a scroll bar that comes or goes as the page's length changes.
+  expect text_of(tab, ".news") == "Forecast: 22 + 33 = 55 of 72"
+  expect widths.filter(width => send_starts[width] - others_end[width] < 18.0) == []
+}
