@@ -8,15 +8,37 @@ label { display: flex; align-items: center; gap: 6px; margin: 0 }
 .count input { width: 4.6rem; font-size: 1.15rem; font-weight: bold }
 .way { flex: 1 1 14rem; margin: 0; color: var(--faded-ink) }
 
-.sending { display: flex; flex-wrap: wrap; align-items: center; gap: 8px 14px }
-.sending button { flex: 1 0 auto }
-.sending .news { flex: 20 1 12rem }
+/* Send has a column to itself, clear of the buttons that rearrange the carts. So however the page
+   grows, shrinks or scrolls, it never comes under a finger that has just pressed one of them. */
+.sending {
+  display: grid;
+  grid-template: "heap carts news send" / auto auto minmax(0, 1fr) auto;
+  align-items: center;
+  gap: 8px 0;
+}
 
-.so-far { display: flex; flex-wrap: wrap; align-items: center; justify-content: center; gap: 0 10px; margin-block: -4px -6px }
-.so-far p { margin: 0 }
-.so-far strong { font-weight: bold }
+.sending :global(.heap) { grid-area: heap; margin-right: 14px }
+.sending button { max-width: 100%; height: auto; white-space: normal }
+.sending .carts { grid-area: carts }
+.sending .news { grid-area: news; margin-left: 14px }
+.sending .primary { grid-area: send; margin-left: 20px }
+
+.so-far { grid-column: 1 / send-start; display: flex; flex-wrap: wrap; align-items: center; justify-content: center; gap: 0 10px; margin-block: -2px -6px }
+.so-far p { margin: 0; text-align: center }
+.so-far strong { font-weight: bold; white-space: nowrap }
+
+@container (max-width: 600px) {
+  .sending { grid-template: "carts heap" "news send" / minmax(0, 1fr) auto }
+  .sending :global(.heap) { justify-self: center; margin-inline: 20px 0 }
+  .sending .news { margin-left: 0 }
+}
 
 @media (max-width: 560px) {
   .bay { column-gap: 6px; padding-inline: 4px }
   .count input { width: 4rem; padding-inline: 6px }
+}
+
+@media (max-width: 440px) {
+  .sending button { padding-inline: 6px }
+  .sending .primary { width: 5.75rem }
 }

@@ -22,7 +22,7 @@ pub view HarvestForm() {
   // This isn't a form, so that Enter in a load can't send the harvest for good.
   <div class="sending">
     if not @has_two { <LoadedCart load={session.game.harvest()}/> }
-    <button on.click={if @has_two { desk.remove_cart() } else { desk.add_cart() }}>
+    <button class="carts" on.click={if @has_two { desk.remove_cart() } else { desk.add_cart() }}>
       if @has_two {
         <Icon name={icons.minus}/>"Remove the second cart"
       } else {
@@ -46,8 +46,8 @@ pub view HarvestForm() {
     >
       "Send the harvest"
     </button>
+    <BestSoFar/>
   </div>
-  <BestSoFar/>
 }
 
 view BestSoFar() {

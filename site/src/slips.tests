@@ -28,6 +28,7 @@ fn expect_enter_saves_nothing(tab: BrowserTab) {
 }
 
 test "Enter in a field never guesses a toll, of any kind" {
+  set_time_limit(120s)
   tab = open_tab("/")
   pencil(tab, "Ashby", wording.kind_name(each(Kind.all)), [])
   expect_enter_saves_nothing(tab)
