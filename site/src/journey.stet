@@ -92,7 +92,16 @@ pub fn move_to(region: Region) {
   if region == session.region { return }
   stop()
   session.open(region)
+  show_top()
 }
+
+pub fn start_next_year() {
+  session.start_next_year()
+  show_top()
+}
+
+// The verdict's buttons can be far below the map.
+fn show_top() { Window.scroll("html", 0, 0) }
 
 // Another window may start the next year while this one is watching the last harvest.
 task stop_at_new_year {

@@ -39,7 +39,7 @@ pub view Verdict(outcome: Outcome) {
           "On to {next.country().title}"
         </button>
       }
-      <button on.click={session.start_next_year()}>"Play again with new tolls"</button>
+      <button on.click={journey.start_next_year()}>"Play again with new tolls"</button>
     </div>
   </section>
 }
