@@ -1,5 +1,5 @@
 import test_tabs { BrowserTab, css, open_blank_tab, open_tab, wait }
-import ./player { go_through, name_toll, pencil, sell_through, send, text_of }
+import ./player { go_through, name_toll, open_window, pencil, sell_through, send, text_of }
 
 with test_tabs
 
@@ -169,5 +169,44 @@ test "the ledger fits any phone, with its longest name and however it's sorted" 
   for column in ["Sent", "Arrived", "Lost", "No."] {
     tab.click(column)
     expect not tab.overflows_horizontally(css(".ledger :has(> table)"))
+  }
+}
+
+// Nothing scrolls sideways, and nothing spills out of its cell.
+fn fits(tab: BrowserTab) -> Bool {
+  not tab.overflows_horizontally(css("html, .ledger, .ledger :is(:has(> table), td, ol)"))
+}
+
+fn pencil_a_misfit(tab: BrowserTab) {
+  tab.click("Chive Downs")
+  go_through(tab, ["Amble", "Dewpond"])
+  send(tab, [120])
+  for village in ["Amble", "Dewpond"] { pencil(tab, village, "A flat fee", [("Fee", "30")]) }
+  expect rows(tab) == ["1, Amble → Dewpond, 120, 78, 42, ✗ would lose 60"]
+}
+
+test "the ledger fits beside the toll book in a narrow window" {
+  tab = open_tab("/")
+  pencil_a_misfit(tab)
+  for width in [981, 1000, 1024, 1037] {
+    tab.resize(width, 800)
+    expect fits(tab)
+  }
+}
+
+test "the ledger fits a touch screen that's on its side, sorted by any column" {
+  set_time_limit(120s)
+  tab = open_window(568, 320, true)
+  go_through(tab, ["Bramley", "Clove"])
+  send(tab, [60])
+  expect rows(tab) == ["1, Bramley → Clove, 60, 46, 14, –"] and fits(tab)
+
+  pencil_a_misfit(tab)
+  for column in ["Sent", "Arrived", "Lost", "No."] {
+    tab.tap(column)
+    for width in [320, 561, 568, 583, 1024] {
+      tab.resize(width, 320)
+      expect fits(tab)
+    }
   }
 }
