@@ -210,3 +210,27 @@ test "the ledger fits a touch screen that's on its side, sorted by any column" {
     }
   }
 }
+
+// It has the longest name, the longest figures, pages, and a sort on every column at once.
+test "the widest ledger fits at each width, by mouse and by touch" {
+  set_time_limit(180s)
+  tab = open_window(1280, 800, each(false, true))
+  pencil_a_misfit(tab)
+  pencil(tab, "Amble", "All above a limit", [("Limit", "1")])
+  save = tab.stored(:local, "onion-road") else panic("the trial was saved")
+  earlier = `{"route":[0,3],"sent":120,"arrived":78},`.repeat(999)
+  tab.store(:local, "onion-road", save.replace(`"trials":[`, `"trials":[` + earlier))
+  tab.key_down("shift")
+  for column in ["Sent", "Arrived", "Lost"] { tab.click(column) }
+  tab.key_up("shift")
+  expect tab.count(css(`.ledger th[aria-sort$="scending"]`)) == 4
+  expect rows(tab)[0] == "1000, Amble → Dewpond, 120, 78, 42, ✗ would lose 120"
+
+  var too_narrow = List<Int>()
+  for width in 320..=1400 by 10 {
+    tab.resize(width, 800)
+    if not fits(tab) { too_narrow.push(width) }
+  }
+
+  expect too_narrow == []
+}
