@@ -1,3 +1,4 @@
+.ledger { container-type: inline-size }
 .ledger :global(tr) { --row-background: var(--paper) }
 .ledger :global(:is(td, th):last-child) { padding-left: min(3vw, 32px) }
 .ledger :global(:is(td, th):nth-child(2)) { min-width: 0; padding-left: 32px }
@@ -12,13 +13,23 @@
 .stops li { margin: 0 }
 .stops :global(.village-name) { display: inline-block; min-width: 5em }
 
-@media (max-width: 560px) {
-  .ledger :global(:is(td, th)) { min-width: 0; padding-inline: 3px; font-size: 0.78rem }
-  .ledger :global(:is(td, th):nth-child(2)) { padding-left: 3px }
+/* The ledger is narrow beside the toll book as well as on a phone, and its text is larger for touch.
+   So these go by its own width, in ems. */
+@container (max-width: 43em) {
+  .ledger :global(:is(td, th)) { min-width: 0; padding-inline: 3px }
+  .ledger :global(:is(td, th):is(:nth-child(2), :last-child)) { padding-left: 2cqw }
 }
 
-/* On a small phone there's no room to keep for the arrows of the columns that aren't sorted. */
+/* Where there's no room beside a column's name, its arrow goes underneath. */
+@container (max-width: 30em) {
+  .ledger :global(th) { white-space: normal }
+  .ledger :global(th button) { flex-wrap: wrap; row-gap: 0; min-height: min-content }
+}
+
+@media (max-width: 560px) {
+  .ledger :global(:is(td, th)) { font-size: 0.78rem }
+}
+
 @media (max-width: 380px) {
   .ledger { padding-inline: 10px }
-  .ledger :global(th:not([aria-sort$="scending"]) svg) { display: none }
 }
