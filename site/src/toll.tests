@@ -44,3 +44,15 @@ test "each toll knows its kind" {
   expect tolls.map(toll => toll.kind().name).join(" ")
     == "share per_batch above flat leftovers heavy"
 }
+
+// The suggestion and its claims share this function, so no proof would notice a slip in it.
+test "the Rules allow just the limits that are multiples of five, for both kinds that have one" {
+  fives = List.filled_by(23, i => 5 * (i + 1))
+  for limit in 1..cart_capacity {
+    expect Toll.above(limit).has_round_limit() == fives.has(limit)
+    expect Toll.heavy(7, limit).has_round_limit() == fives.has(limit)
+  }
+
+  others: List<Toll> = [:share(7, :up), :per_batch(3, 7, :full), :flat(7), :leftovers(7)]
+  expect others.all(toll => toll.has_round_limit())
+}

@@ -86,6 +86,7 @@ view Proposal(village: Village) {
   }
 
   // Enter in a field would press a submit button, and a guess is for good, so this form has none.
+  // Enter still submits a form of one field, and that does nothing.
   <form
     id="proposal"
     on.input={desk.pencil(village, @draft)}
