@@ -1,6 +1,7 @@
+import ./fixtures { drawn_year }
 import ./roads { all_routes, high_roads }
 import ./toll { Toll }
-import ./year { draw_year, is_good_puzzle }
+import ./year { is_good_puzzle }
 
 // The page's rules promise this.
 fn has_round_limit(toll: Toll) -> Bool {
@@ -24,7 +25,7 @@ test "every map has later years, which differ from one to the next" {
   country = region.country()
   var last = region.first_year()
   for number in 2..12 {
-    year = draw_year(country.roads(), country.sites.size, number)
+    year = drawn_year(region, number)
     expect year.number == number and year.tolls.size == country.sites.size
     expect year.tolls != last.tolls
     expect year.tolls.all(has_round_limit)
@@ -33,7 +34,7 @@ test "every map has later years, which differ from one to the next" {
 }
 
 test "each village of the moor has a toll of its own in the fourth year" {
-  tolls = draw_year(Region.moor.country().roads(), 6, 4).tolls
+  tolls = drawn_year(:moor, 4).tolls
   for toll in tolls { expect tolls.count(other => other.matches(toll)) == 1 }
 }
 

@@ -1,7 +1,7 @@
 // Whatever the player has put on the page is there when they come back to it.
 import test_tabs { BrowserTab, css, open_tab, wait }
 import ./atlas { Region }
-import ./player { go_through, name_toll, pencil, pencil_toll, send }
+import ./player { ask_at_inn, go_through, name_toll, pencil, pencil_toll, send }
 import ./toll { Toll }
 
 with test_tabs
@@ -31,7 +31,7 @@ test "the page reads the same after a reload, in a new window, and in one that w
   send(tab, [60])
   pencil(tab, "Ashby", "A heavy-load fee", [("Fee", "7"), ("Limit", "")])
   name_toll(tab, "Bramley", "A flat fee", [("Fee", "2")])
-  for label in ["Ask at the inn", "Tell me"] { tab.click(label) }
+  ask_at_inn(tab)
   name_toll(tab, "Clove", "So many per batch", [("Batch", "12")])
 
   // The moor has every kind in pencil, with no blank left as it began.

@@ -2,6 +2,7 @@
 import test_tabs { BrowserTab, becomes_true, css, open_tab }
 import ./atlas { Region }
 import ./country { Country }
+import ./fixtures { drawn_year }
 import ./geometry { Curve }
 import ./haul { arrival, deductions }
 import ./plan { Trip, best_plan }
@@ -9,7 +10,7 @@ import ./player { go_through, name_all, sell_through, send, text_of }
 import ./roads { all_routes, high_roads }
 import ./toll { Load, Toll }
 import ./wording { onions, sentence, sign }
-import ./year { Year, draw_year }
+import ./year { Year }
 
 with test_tabs
 
@@ -144,7 +145,7 @@ test "every map's harvest shows every deduction, in its first year and in the ne
   tab.click(country.title)
   play_year(tab, country, region.first_year())
   tab.click("Play again with new tolls")
-  play_year(tab, country, draw_year(country.roads(), country.sites.size, 2))
+  play_year(tab, country, drawn_year(region, 2))
 }
 
 fn stop_by_stop(country: Country, tolls: [Toll], trip: Trip) -> Text {

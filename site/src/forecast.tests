@@ -1,9 +1,9 @@
 import test_tabs { css, open_tab }
 import ./atlas { Region }
+import ./fixtures { drawn_year }
 import ./player {
   go_through, lay_two_carts, name_all, open_at_harvest, sell, set_first_load, text_of, typed_loads,
 }
-import ./year { draw_year }
 
 with test_tabs
 
@@ -63,8 +63,7 @@ test "the best so far outlasts a worse plan, another map and a reload, but not t
 
   sell(tab)
   tab.click("Play again with new tolls")
-  vale = Region.vale.country()
-  name_all(tab, vale, draw_year(vale.roads(), 3, 2).tolls)
+  name_all(tab, Region.vale.country(), drawn_year(:vale, 2).tolls)
   expect tab.count(css(".so-far")) == 0
   go_through(tab, ["Bramley", "Clove"])
   expect tab.count(css(".so-far")) == 1

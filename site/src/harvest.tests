@@ -1,7 +1,7 @@
 import test_tabs { css, open_tab, wait }
 import ./atlas { Region }
+import ./fixtures { drawn_year }
 import ./player { go_through, name_all, name_the_vale, sell_through, send, text_of }
-import ./year { draw_year }
 
 with test_tabs
 
@@ -66,12 +66,11 @@ test "the best route for one cart is still 21 short of the best plan" {
 
 test "one cart is praised in a year when no two do as well" {
   tab = open_tab("/")
-  vale = Region.vale.country()
   name_the_vale(tab)
   for number in 2..=4 {
     sell_through(tab, ["Bramley", "Clove"])
     tab.click("Play again with new tolls")
-    name_all(tab, vale, draw_year(vale.roads(), 3, number).tolls)
+    name_all(tab, Region.vale.country(), drawn_year(:vale, number).tolls)
   }
 
   sell_through(tab, ["Bramley", "Clove"])

@@ -1,5 +1,5 @@
 import test_tabs { css, open_tab }
-import ./player { name_the_vale, name_toll, sell_through, text_of }
+import ./player { ask_at_inn, name_the_vale, name_toll, sell_through, text_of }
 
 with test_tabs
 
@@ -8,9 +8,9 @@ test "the innkeeper gives the kind and then the toll, but only once the player i
   tab.click("Ask at the inn")
   tab.press("escape")
   expect text_of(tab, ".gossip") == ""
-  for label in ["Ask at the inn", "Tell me"] { tab.click(label) }
+  ask_at_inn(tab)
   expect text_of(tab, ".gossip") == "The innkeeper winks. “A share, that’s their game.”"
-  for label in ["Ask at the inn", "Tell me"] { tab.click(label) }
+  ask_at_inn(tab)
   expect text_of(tab, ".gossip").ends_with("“They take a third of the load, rounded down.”")
   expect not tab.is_visible("Ask at the inn")
 }
@@ -30,10 +30,7 @@ test "the innkeeper tells of the village that's asked about, and of no other" {
   tab = open_tab("/")
   tab.click("Garlic Marches")
   tab.click(css("[role=tab]", text: "Frith"))
-  for _ in 0..2 {
-    for label in ["Ask at the inn", "Tell me"] { tab.click(label) }
-  }
-
+  for _ in 0..2 { ask_at_inn(tab) }
   expect text_of(tab, ".gossip").ends_with("“They take 3 onions for every started batch of 25.”")
   for village in ["Arden", "Bailey", "Corve", "Dore", "Eyton", "Garth"] {
     tab.click(css("[role=tab]", text: village))
@@ -43,7 +40,8 @@ test "the innkeeper tells of the village that's asked about, and of no other" {
 
 test "a question that's left open doesn't cost the next year's Sharp eye" {
   (tab, other) = (open_tab("/"), open_tab("/"))
-  for label in ["Ask at the inn", "Tell me", "Ask at the inn"] { tab.click(label) }
+  ask_at_inn(tab)
+  tab.click("Ask at the inn")
   name_the_vale(other)
   sell_through(other, ["Bramley", "Clove"])
   other.click("Play again with new tolls")

@@ -1,6 +1,7 @@
 import ./atlas { Region }
+import ./fixtures { drawn_year }
 import ./roads { Village, high_roads }
-import ./year { Year, draw_year }
+import ./year { Year }
 
 fn harvest_roads(region: Region) -> List<Road> { high_roads(region.country().roads()) }
 
@@ -77,8 +78,7 @@ fn expect_best_of_all(roads: [Road], tolls: [Toll], harvest: Load) {
 test "the search agrees with trying every split and pair of routes, on every map" {
   set_time_limit(120s)
   region = each(Region.all)
-  country = region.country()
-  for year in [region.first_year(), draw_year(country.roads(), country.sites.size, 2)] {
+  for year in [region.first_year(), drawn_year(region, 2)] {
     expect_best_of_all(harvest_roads(region), year.tolls, year.harvest)
   }
 }
@@ -109,5 +109,5 @@ fn splits_that_reach(region: Region, year: Year, target: Int) -> List<Int> {
 
 test "only one split brings 85 in the fen, and none brings 65 in the vale's fourth year" {
   expect splits_that_reach(:fen, Region.fen.first_year(), 85) == [14, 85]
-  expect splits_that_reach(:vale, draw_year(Region.vale.country().roads(), 3, 4), 65).is_empty()
+  expect splits_that_reach(:vale, drawn_year(:vale, 4), 65).is_empty()
 }

@@ -40,6 +40,11 @@ pub fn name_toll(tab: BrowserTab, village: Str, kind: Str, entries: [(Str, Str)]
   tab.click("Name this toll")
 }
 
+// Asks about the village at which the toll book is open, and agrees to hear the answer.
+pub fn ask_at_inn(tab: BrowserTab) {
+  for label in ["Ask at the inn", "Tell me"] { tab.click(label) }
+}
+
 pub fn name_the_vale(tab: BrowserTab) {
   name_toll(tab, "Ashby", "A share", [("Share", "a third")])
   name_toll(tab, "Bramley", "All above a limit", [("Limit", "50")])

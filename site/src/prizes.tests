@@ -1,5 +1,5 @@
 import test_tabs { css, open_tab, wait }
-import ./player { go_through, name_the_vale, name_toll, sell_through, send, text_of }
+import ./player { ask_at_inn, go_through, name_the_vale, name_toll, sell_through, send, text_of }
 
 with test_tabs
 
@@ -30,7 +30,7 @@ test "a wrong guess and a poor route each cost a rosette" {
 
 test "the next year starts afresh, and the map keeps its rosettes" {
   tab = open_tab("/")
-  for label in ["Ask at the inn", "Tell me"] { tab.click(label) }
+  ask_at_inn(tab)
   name_the_vale(tab)
   expect tab.count(css(".pips")) == 0
   sell_through(tab, ["Bramley", "Clove"])

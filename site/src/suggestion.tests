@@ -1,8 +1,9 @@
 import json
 import test_tabs { BrowserTab, open_blank_tab }
 import ./atlas { Region }
-import ./player { go_through, name_toll, pencil_toll, send, text_of }
-import ./year { Year, draw_year }
+import ./fixtures { drawn_year }
+import ./player { ask_at_inn, go_through, name_toll, pencil_toll, send, text_of }
+import ./year { Year }
 
 with test_tabs
 
@@ -27,7 +28,7 @@ fn suggested(tab: BrowserTab) -> Text {
 
 // Chalk takes everything above a limit, which Ewell's sacks of 15 then blur.
 fn open_tenth_downs() -> BrowserTab {
-  tab = open_year(:downs, draw_year(Region.downs.country().roads(), 5, 10))
+  tab = open_year(:downs, drawn_year(:downs, 10))
   name_toll(tab, "Barrow", "So many per batch", [
     ("Fee", "2"), ("Batch", "8"), ("Batches counted", "started"),
   ])
@@ -66,7 +67,7 @@ test "a suggestion moves on when only kinds that the innkeeper has ruled out cou
   tab = open_tenth_downs()
   send(tab, [120])
   expect suggested(tab) == "Farm → Barrow → Chalk → Ewell → Market"
-  for label in ["Ask at the inn", "Tell me"] { tab.click(label) }
+  ask_at_inn(tab)
   expect text_of(tab, ".gossip").contains("All above a limit")
   expect suggested(tab) == "Farm → Barrow → Ewell → Dewpond → Market"
 }

@@ -2,7 +2,7 @@
 import json
 import test_tabs { BrowserTab, css, open_tab, wait }
 import ./game { Game, Gossip }
-import ./player { go_through, name_the_vale, name_toll, sell_through }
+import ./player { ask_at_inn, go_through, name_the_vale, name_toll, sell_through }
 import ./progress { Progress }
 
 with test_tabs
@@ -12,12 +12,8 @@ type Waiting = trial | first_question | second_question
 
 type Meanwhile = nothing | same_question | other_question | naming | harvest | next_year
 
-fn ask(tab: BrowserTab) {
-  for label in ["Ask at the inn", "Tell me"] { tab.click(label) }
-}
-
 fn begin(tab: BrowserTab, waiting: Waiting) {
-  if waiting == :second_question { ask(tab) }
+  if waiting == :second_question { ask_at_inn(tab) }
   go_through(tab, ["Ashby"])
   tab.click(if waiting == :trial { "Send a trial load" } else { "Ask at the inn" })
 
@@ -28,10 +24,10 @@ fn begin(tab: BrowserTab, waiting: Waiting) {
 fn play_on(tab: BrowserTab, meanwhile: Meanwhile) {
   match meanwhile {
     :nothing => {}
-    :same_question => ask(tab)
+    :same_question => ask_at_inn(tab)
     :other_question => {
       tab.click(css("[role=tab]", text: "Clove"))
-      ask(tab)
+      ask_at_inn(tab)
     }
     :naming => name_toll(tab, "Ashby", "A share", [("Share", "a third")])
     :harvest | :next_year => {
