@@ -1,4 +1,7 @@
-import test_tabs { BrowserTab, css, open_blank_tab, open_tab, wait }
+import test_tabs { BrowserTab, css, open_tab, wait }
+import ./atlas { Region }
+import ./fixtures { open_game, open_save, save_of, saved_game, write_save }
+import ./game { Game }
 import ./player { go_through, name_toll, open_window, pencil, sell_through, send, text_of }
 
 with test_tabs
@@ -112,13 +115,6 @@ const old_save = `{"last_region":"vale","games":[["vale",{"region":"vale","year"
   + `{"named":{"per_batch":[1,12,"full"]},"refused":[],"gossip":"nothing"}],`
   + `"trials":[{"route":[0,1,2],"sent":100,"arrived":46}]}]],"past_records":[]}`
 
-fn open_save(save: Str) -> BrowserTab {
-  tab = open_blank_tab()
-  tab.store(:local, "onion-road", save)
-  tab.visit("/")
-  tab
-}
-
 test "an old save's trial has its lines, which outlast the harvest and cost no rosette" {
   tab = open_save(old_save)
   expected = "Ashby 100 − 33 = 67 | Bramley 67 − 17 = 50 | Clove 50 − 4 = 46"
@@ -130,8 +126,12 @@ test "an old save's trial has its lines, which outlast the harvest and cost no r
 
 test "each page of the ledger has the lines of its own trials" {
   // Bramley takes one more onion in each of these than in the last.
-  earlier = List.filled_by(26, i => `{"route":[1],"arrived":50,"sent":` + "{51 + i}},").join("")
-  tab = open_save(old_save.replace(`"trials":[`, `"trials":[` + earlier))
+  var game = Game(:vale)
+  for load in 51..=76 { expect game.send_trial([1], load) is not none }
+  expect game.send_trial([0, 1, 2], 100) is not none
+  for village, toll in Region.vale.first_year().tolls { expect game.propose(village, toll) }
+
+  tab = open_game(game)
   expect tab.count(css(".stops")) == 25
   expect tab.texts(css(".stops")).last() == "Bramley 53 − 3 = 50"
   tab.click("Next page")
@@ -217,9 +217,9 @@ test "the widest ledger fits at each width, by mouse and by touch" {
   tab = open_window(1280, 800, each(false, true))
   pencil_a_misfit(tab)
   pencil(tab, "Amble", "All above a limit", [("Limit", "1")])
-  save = tab.stored(:local, "onion-road") else panic("the trial was saved")
-  earlier = `{"route":[0,3],"sent":120,"arrived":78},`.repeat(999)
-  tab.store(:local, "onion-road", save.replace(`"trials":[`, `"trials":[` + earlier))
+  var game = saved_game(tab, :downs)
+  for _ in 0..999 { _ = game.send_trial([0, 3], 120) }
+  write_save(tab, save_of(game))
   tab.key_down("shift")
   for column in ["Sent", "Arrived", "Lost"] { tab.click(column) }
   tab.key_up("shift")

@@ -1,4 +1,5 @@
-import test_tabs { css, open_blank_tab, open_tab, wait }
+import test_tabs { css, open_tab, wait }
+import ./fixtures { edit_save, open_save, write_save }
 import ./player { go_through, name_the_vale, name_toll, pencil, sell_through, send, text_of }
 
 with test_tabs
@@ -47,8 +48,12 @@ test "a save that's damaged, or doesn't fit the map, starts the map afresh" {
   tab = open_tab("/")
   go_through(tab, ["Ashby"])
   send(tab, [60])
-  good = tab.stored(:local, "onion-road") else panic("the trial was saved")
-  tab.store(:local, "onion-road", each("nonsense", good.replace(`"route":[0]`, `"route":[9]`)))
+  if each(true, false) {
+    write_save(tab, "nonsense")
+  } else {
+    edit_save(tab, `"route":[0]`, `"route":[9]`)
+  }
+
   tab.reload()
   expect text_of(tab, ".news").starts_with("Every village takes a secret toll.")
 }
@@ -62,8 +67,7 @@ test "a saved trial that the tolls contradict starts its map afresh, and the oth
   send(tab, [60])
   expect text_of(tab, ".news") == "You sent 60 by Ashby, and 40 arrived."
 
-  good = tab.stored(:local, "onion-road") else panic("the trial was saved")
-  tab.store(:local, "onion-road", good.replace(`"arrived":40`, `"arrived":90`))
+  edit_save(tab, `"arrived":40`, `"arrived":90`)
   if each(false, true) { tab.reload() }
   expect text_of(tab, ".news").starts_with("Every village takes a secret toll.")
   expect text_of(tab, ".ledger header p") == "0 trial loads · par 21"
@@ -78,8 +82,7 @@ test "a wrongly named toll in one map's save doesn't cost another map its rosett
   tab.click("Leek Fen")
   name_toll(tab, "Alder", "A flat fee", [("Fee", "9")])
 
-  good = tab.stored(:local, "onion-road") else panic("the games were saved")
-  tab.store(:local, "onion-road", good.replace(`"named":{"flat":9}`, `"named":{"flat":8}`))
+  edit_save(tab, `"named":{"flat":9}`, `"named":{"flat":8}`)
   tab.reload()
   expect tab.count(css(".pips .won")) == 3 and tab.is_visible("0 of 4 named")
 
@@ -97,9 +100,7 @@ const one_cart_save = `{"last_region":"vale","games":[["vale",{"region":"vale","
   + `"trials":[],"harvest_route":[1,2]}]],"past_records":[]}`
 
 test "a game that was sold before there were two carts is a plan of one, and keeps its rosettes" {
-  tab = open_blank_tab()
-  tab.store(:local, "onion-road", one_cart_save)
-  tab.visit("/")
+  tab = open_save(one_cart_save)
   expect text_of(tab, ".score") == "46 of 72 reached the market"
   expect text_of(tab, ".standing") == "That’s 21 onions short of the best plan, which brings 67."
   expect text_of(tab, ".chosen .sum") == "72 − 22 = 50 | 50 − 4 = 46"
@@ -109,9 +110,17 @@ test "a game that was sold before there were two carts is a plan of one, and kee
 }
 
 test "a game that was being planned before there were two carts carries on" {
-  tab = open_blank_tab()
-  tab.store(:local, "onion-road", one_cart_save.replace(`,"harvest_route":[1,2]`, ""))
-  tab.visit("/")
+  tab = open_save(one_cart_save.replace(`,"harvest_route":[1,2]`, ""))
   sell_through(tab, ["Ashby", "Clove"])
   expect text_of(tab, ".score") == "44 of 72 reached the market"
+}
+
+test "a save may leave out the last map, and whatever is empty" {
+  tab = open_save(
+    `{"games":[["vale",{"region":"vale","notes":[{},{},{}],"year":{"number":1,`
+      + `"harvest":72,"tolls":[{"flat":5},{"above":50},{"above":37}]}}]]}`
+  )
+  go_through(tab, ["Ashby"])
+  send(tab, [60])
+  expect text_of(tab, ".news") == "You sent 60 by Ashby, and 55 arrived."
 }

@@ -1,5 +1,6 @@
 // A guess and the harvest can't be taken back, so no slip of the hand may make either.
 import test_tabs { BrowserTab, css, open_tab, wait }
+import ./fixtures { saved_text }
 import ./player {
   go_through, lay_two_carts, name_the_vale, open_at_harvest, open_window, pencil, scroll_to_foot,
   text_of,
@@ -11,7 +12,7 @@ with test_tabs
 
 // Tabs through the whole page, so that a field that's added later is tried too.
 fn expect_enter_saves_nothing(tab: BrowserTab) {
-  before = tab.stored(:local, "onion-road")
+  before = saved_text(tab)
   field_count = tab.count(css(`input:not([type="radio"]), input:checked, select`))
   var tried = Set<Text>()
   for _ in 0..40 {
@@ -21,7 +22,7 @@ fn expect_enter_saves_nothing(tab: BrowserTab) {
     if tab.count(field) == 0 { continue }
     tried.add(tab.name_of(field))
     for key in ["enter", "shift+enter"] { tab.press(key) }
-    expect tab.stored(:local, "onion-road") == before
+    expect saved_text(tab) == before
   }
 
   expect tried.size == field_count

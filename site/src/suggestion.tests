@@ -1,25 +1,9 @@
-import json
-import test_tabs { BrowserTab, open_blank_tab }
-import ./atlas { Region }
-import ./fixtures { drawn_year }
+import test_tabs { BrowserTab }
+import ./fixtures { drawn_year, new_game, open_game }
 import ./player { ask_at_inn, go_through, name_toll, pencil_toll, send, text_of }
 import ./year { Year }
 
 with test_tabs
-
-fn open_year(region: Region, year: Year) -> BrowserTab {
-  name = json.encode(region)
-  notes = json.encode(List.filled(year.tolls.size, game.Note {}))
-  saved = `{"region":` + name + `,"year":` + json.encode(year) + `,"notes":` + notes + "}"
-  tab = open_blank_tab()
-  tab.store(
-    :local,
-    "onion-road",
-    `{"last_region":` + name + `,"games":[[` + name + "," + saved + "]]}",
-  )
-  tab.visit("/")
-  tab
-}
 
 fn suggested(tab: BrowserTab) -> Text {
   tab.click("Suggest a route")
@@ -28,7 +12,7 @@ fn suggested(tab: BrowserTab) -> Text {
 
 // Chalk takes everything above a limit, which Ewell's sacks of 15 then blur.
 fn open_tenth_downs() -> BrowserTab {
-  tab = open_year(:downs, drawn_year(:downs, 10))
+  tab = open_game(new_game(:downs, drawn_year(:downs, 10)))
   name_toll(tab, "Barrow", "So many per batch", [
     ("Fee", "2"), ("Batch", "8"), ("Batches counted", "started"),
   ])
@@ -49,7 +33,8 @@ test "a suggestion moves on when only limits that the Rules forbid could be told
 
 test "a save that's edited to hold another limit still gets suggestions, and can be solved" {
   toll = each(Toll.above(52), Toll.heavy(9, 52))
-  tab = open_year(:vale, Year { number: 1, tolls: [toll, :flat(4), :flat(5)], harvest: 72 })
+  year = Year { number: 1, tolls: [toll, :flat(4), :flat(5)], harvest: 72 }
+  tab = open_game(new_game(:vale, year))
   go_through(tab, ["Ashby"])
 
   // No toll that the Rules allow fits all of these.

@@ -1,9 +1,8 @@
 // One window leaves a move waiting while another plays on. Each move that waits belongs here.
-import json
 import test_tabs { BrowserTab, css, open_tab, wait }
-import ./game { Game, Gossip }
+import ./fixtures { saved_game }
+import ./game { Gossip }
 import ./player { ask_at_inn, go_through, name_the_vale, name_toll, sell_through }
-import ./progress { Progress }
 
 with test_tabs
 
@@ -38,22 +37,18 @@ fn play_on(tab: BrowserTab, meanwhile: Meanwhile) {
   }
 }
 
-fn saved_game(tab: BrowserTab) -> Game {
-  json.decode<Progress>(tab.stored(:local, "onion-road") else `{}`).game(:vale)
-}
-
 test "a move that waits does what the player agreed to, or else nothing" {
   set_time_limit(120s)
   (waiting, meanwhile) = (each(Waiting.all), each(Meanwhile.all))
   (tab, other) = (open_tab("/"), open_tab("/"))
   begin(tab, waiting)
   play_on(other, meanwhile)
-  before = saved_game(other)
+  before = saved_game(other, :vale)
   expect before.trials.is_empty()
 
   tab.show()
   if waiting == :trial { wait(2s) } else { tab.click("Tell me") }
-  after = saved_game(other)
+  after = saved_game(other, :vale)
   if meanwhile is :harvest | :next_year or (meanwhile == :naming and waiting != :trial) {
     expect after == before
   } else if waiting == :trial {

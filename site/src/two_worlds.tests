@@ -1,17 +1,18 @@
 // Plays two games side by side whose unnamed tolls differ, and compares what their pages hold.
-import test_tabs { BrowserTab, css, open_blank_tab, wait }
+import test_tabs { BrowserTab, css, wait }
+import ./fixtures { new_game, open_game }
 import ./player { go_through, name_toll, pencil, text_of }
+import ./toll { Toll }
+import ./year { Year }
 
 with test_tabs
 
-// Each set of tolls gets a browser of its own, and reaches the page through its save.
-fn open_vale(tolls: Str) -> BrowserTab {
-  year = `{"number":1,"harvest":72,"tolls":` + tolls + "}"
-  game = `{"region":"vale","notes":[{},{},{}],"year":` + year + "}"
-  tab = open_blank_tab(browser: tolls)
-  tab.store(:local, "onion-road", `{"games":[["vale",` + game + "]]}")
-  tab.visit("/")
-  tab
+// Opens the vale under each set of tolls, in a browser of its own.
+fn open_worlds(worlds: [List<Toll>]) -> List<BrowserTab> {
+  List.filled_by(worlds.size, i => {
+    game = new_game(:vale, Year { number: 1, tolls: worlds[i], harvest: 72 })
+    open_game(game, browser: "world {i}")
+  })
 }
 
 // The page's text and controls, and how many elements it has.
@@ -41,13 +42,13 @@ fn expect_alike(tabs: [BrowserTab], look: fn(BrowserTab) -> List<Text>) {
 
 // Bramley's toll is the same in each. Of 60 sent by Ashby and Clove, 37 arrive in each, though
 // Ashby passes on 40, 55 or 45 of them.
-const usual_tolls = `[{"share":[3,"down"]},{"above":50},{"per_batch":[1,12,"full"]}]`
-const other_kinds = `[{"flat":5},{"above":50},{"above":37}]`
-const other_numbers = `[{"share":[4,"up"]},{"above":50},{"per_batch":[2,10,"full"]}]`
+const usual_tolls: List<Toll> = [:share(3, :down), :above(50), :per_batch(1, 12, :full)]
+const other_kinds: List<Toll> = [:flat(5), :above(50), :above(37)]
+const other_numbers: List<Toll> = [:share(4, :up), :above(50), :per_batch(2, 10, :full)]
 
 test "the page is the same whatever the unnamed tolls are, until a different number arrives" {
   set_time_limit(180s)
-  tabs = [usual_tolls, other_kinds, other_numbers].map(tolls => open_vale(tolls))
+  tabs = open_worlds([usual_tolls, other_kinds, other_numbers])
   expect_alike(tabs, reading)
 
   for tab in tabs { go_through(tab, ["Ashby", "Clove"]) }
@@ -106,9 +107,7 @@ test "the page is the same whatever the unnamed tolls are, until a different num
 
 // No more than fifty onions get past Ashby, so that way can only settle the first of Clove's tolls.
 test "a suggested route is the same whatever the unnamed toll is" {
-  tabs = [`{"flat":5}`, `{"heavy":[5,60]}`].map(
-    clove => open_vale(`[{"above":50},{"flat":4},` + clove + "]")
-  )
+  tabs = open_worlds([[:above(50), :flat(4), :flat(5)], [:above(50), :flat(4), :heavy(5, 60)]])
   for tab in tabs {
     name_toll(tab, "Ashby", "All above a limit", [("Limit", "50")])
     name_toll(tab, "Bramley", "A flat fee", [("Fee", "4")])
