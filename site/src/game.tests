@@ -96,23 +96,3 @@ test "the next year starts from nothing" {
   game = solved_vale().next_year()
   expect game.year_number() == 2 and game.notes.all(note => note == Note {})
 }
-
-// No more than fifty onions get past Ashby here.
-test "a suggestion moves on once the trials show that its route can't settle the toll" {
-  (clove, first_stop) = each((Toll.flat(5), Village(0)), (Toll.heavy(5, 60), Village(1)))
-  var game = begin(:vale, Year { number: 1, tolls: [:above(50), :flat(4), clove], harvest: 90 })
-  expect game.propose(0, :above(50)) and game.propose(1, :flat(4))
-  expect game.lead() == Lead { village: 2, route: [0, 2] }
-  _ = game.send_trial([0, 2], 120)
-
-  // Fifty fills sacks of five, ten or twenty-five, so this way still has something to tell.
-  expect game.lead() == Lead { village: 2, route: [0, 2] }
-  _ = game.send_trial([0, 2], 49)
-  expect game.lead() == Lead { village: 2, route: [first_stop, 2] }
-}
-
-test "a suggestion stays with a toll that the trials have settled" {
-  var game = Game(:vale)
-  for load in 1..=120 { _ = game.send_trial([0], load) }
-  expect game.lead() == Lead { village: 0, route: [0] }
-}

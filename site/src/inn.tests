@@ -1,5 +1,5 @@
 import test_tabs { css, open_tab }
-import ./player { ask_at_inn, name_the_vale, name_toll, sell_through, text_of }
+import ./player { ask_at_inn, name_the_vale, sell_through, text_of }
 
 with test_tabs
 
@@ -13,17 +13,6 @@ test "the innkeeper gives the kind and then the toll, but only once the player i
   ask_at_inn(tab)
   expect text_of(tab, ".gossip").ends_with("“They take a third of the load, rounded down.”")
   expect not tab.is_visible("Ask at the inn")
-}
-
-test "a suggested route has one unknown toll, and the book turns to it" {
-  tab = open_tab("/")
-  tab.click("Chive Downs")
-  tab.click("Suggest a route")
-  expect text_of(tab, ".route") == "Farm → Barrow → Market"
-  name_toll(tab, "Barrow", "A share", [("Share", "a fifth"), ("Rounding", "nearest")])
-  tab.click("On to the next toll")
-  expect text_of(tab, ".route") == "Farm → Barrow → Ewell → Market"
-  expect text_of(tab, ".sentence").starts_with("What might Ewell take?")
 }
 
 test "the innkeeper tells of the village that's asked about, and of no other" {

@@ -1,5 +1,6 @@
-import test_tabs { BrowserTab }
+import test_tabs { BrowserTab, open_tab }
 import ./fixtures { drawn_year, new_game, open_game }
+import ./game { Game }
 import ./player { ask_at_inn, go_through, name_toll, pencil_toll, send, text_of }
 import ./year { Year }
 
@@ -8,6 +9,37 @@ with test_tabs
 fn suggested(tab: BrowserTab) -> Text {
   tab.click("Suggest a route")
   text_of(tab, ".route")
+}
+
+test "a suggested route has one unknown toll, and the book turns to it" {
+  tab = open_tab("/")
+  tab.click("Chive Downs")
+  tab.click("Suggest a route")
+  expect text_of(tab, ".route") == "Farm → Barrow → Market"
+  name_toll(tab, "Barrow", "A share", [("Share", "a fifth"), ("Rounding", "nearest")])
+  tab.click("On to the next toll")
+  expect text_of(tab, ".route") == "Farm → Barrow → Ewell → Market"
+  expect text_of(tab, ".sentence").starts_with("What might Ewell take?")
+}
+
+// No more than fifty onions get past Ashby here.
+test "a suggestion moves on once the trials show that its route can't settle the toll" {
+  (clove, first_stop) = each((Toll.flat(5), Village(0)), (Toll.heavy(5, 60), Village(1)))
+  var game = new_game(:vale, Year { number: 1, tolls: [:above(50), :flat(4), clove], harvest: 90 })
+  expect game.propose(0, :above(50)) and game.propose(1, :flat(4))
+  expect game.lead() == Lead { village: 2, route: [0, 2] }
+  _ = game.send_trial([0, 2], 120)
+
+  // Fifty fills sacks of five, ten or twenty-five, so this way still has something to tell.
+  expect game.lead() == Lead { village: 2, route: [0, 2] }
+  _ = game.send_trial([0, 2], 49)
+  expect game.lead() == Lead { village: 2, route: [first_stop, 2] }
+}
+
+test "a suggestion stays with a toll that the trials have settled" {
+  var game = Game(:vale)
+  for load in 1..=120 { _ = game.send_trial([0], load) }
+  expect game.lead() == Lead { village: 0, route: [0] }
 }
 
 // Chalk takes everything above a limit, which Ewell's sacks of 15 then blur.
