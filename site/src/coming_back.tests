@@ -1,7 +1,9 @@
 // Whatever the player has put on the page is there when they come back to it.
 import test_tabs { BrowserTab, css, open_tab, wait }
 import ./atlas { Region }
-import ./player { ask_at_inn, go_through, name_toll, pencil, pencil_toll, send }
+import ./player {
+  ask_at_inn, go_through, name_the_vale, name_toll, pencil, pencil_toll, send, text_of,
+}
 import ./toll { Toll }
 
 with test_tabs
@@ -50,4 +52,31 @@ test "the page reads the same after a reload, in a new window, and in one that w
   expect leaf_through(tab, regions) == pages
   tab.close()
   expect leaf_through(open_tab("/"), regions) == pages
+}
+
+test "a reload keeps the map, the ledger and the named tolls" {
+  tab = open_tab("/")
+  tab.click("Leek Fen")
+  go_through(tab, ["Alder"])
+  send(tab, [4])
+  name_toll(tab, "Alder", "A flat fee", [("Fee", "9")])
+  tab.reload()
+  expect text_of(tab, ".news") == "You sent 4 by Alder, and 0 arrived."
+  expect text_of(tab, ".sign") == "9 flat | toll? | toll? | toll?"
+}
+
+test "a reload keeps a pencilled toll" {
+  tab = open_tab("/")
+  pencil(tab, "Ashby", "A flat fee", [("Fee", "7")])
+  tab.reload()
+  expect text_of(tab, ".sign") == "7 flat? | toll? | toll?" and tab.value("Fee") == "7"
+}
+
+test "a reload doesn't call the harvest back" {
+  tab = open_tab("/")
+  name_the_vale(tab)
+  go_through(tab, ["Ashby", "Clove"])
+  tab.click("Send the harvest")
+  tab.reload()
+  expect text_of(tab, ".score") == "44 of 72 reached the market"
 }

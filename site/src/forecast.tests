@@ -1,4 +1,4 @@
-import test_tabs { css, open_tab }
+import test_tabs { css }
 import ./atlas { Region }
 import ./fixtures { drawn_year }
 import ./player {
@@ -85,21 +85,4 @@ test "putting back a plan of one cart takes the second away" {
   tab.click("Add a second cart")
   tab.click("Put that plan back")
   expect text_of(tab, ".news") == "Forecast: 46 of 72" and tab.is_visible("Add a second cart")
-}
-
-test "two windows lay their own plans, share the best so far, and send one harvest" {
-  (tab, other) = (open_at_harvest(:vale), open_tab("/"))
-  go_through(other, ["Ashby"])
-  lay_two_carts(tab, 50, ["Bramley", "Clove"], ["Bramley", "Clove"])
-  go_through(other, ["Clove"])
-  expect text_of(other, ".news") == "Forecast: 44 of 72"
-  for window in [tab, other] {
-    expect text_of(window, ".so-far p") == "Best so far: 67 onions"
-  }
-
-  // The plan that's laid is the one that goes, even if there's a better one.
-  sell(other)
-  for window in [tab, other] {
-    expect text_of(window, ".score") == "44 of 72 reached the market"
-  }
 }

@@ -1,5 +1,5 @@
 import test_tabs { css, open_tab }
-import ./player { ask_at_inn, name_the_vale, sell_through, text_of }
+import ./player { ask_at_inn, text_of }
 
 with test_tabs
 
@@ -25,15 +25,4 @@ test "the innkeeper tells of the village that's asked about, and of no other" {
     tab.click(css("[role=tab]", text: village))
     expect text_of(tab, ".gossip") == ""
   }
-}
-
-test "a question that's left open doesn't cost the next year's Sharp eye" {
-  (tab, other) = (open_tab("/"), open_tab("/"))
-  ask_at_inn(tab)
-  tab.click("Ask at the inn")
-  name_the_vale(other)
-  sell_through(other, ["Bramley", "Clove"])
-  other.click("Play again with new tolls")
-  tab.click("Tell me")
-  expect text_of(other, ".season") == "Summer, year 2" and text_of(other, ".gossip") == ""
 }

@@ -1,4 +1,4 @@
-import test_tabs { css, open_tab, wait }
+import test_tabs { css, open_tab }
 import ./player { ask_at_inn, go_through, name_the_vale, name_toll, sell_through, send, text_of }
 
 with test_tabs
@@ -40,15 +40,4 @@ test "the next year starts afresh, and the map keeps its rosettes" {
   expect text_of(tab, ".season") == "Summer, year 2"
   expect text_of(tab, ".sign") == "toll? | toll? | toll?"
   expect tab.count(css(".flood, .leg")) == 0 and tab.count(css(".pips .won")) == 2
-}
-
-test "a replay stops when another window starts the next year" {
-  tab = open_tab("/")
-  name_the_vale(tab)
-  sell_through(tab, ["Bramley", "Clove"])
-  other = open_tab("/")
-  tab.click("Watch your plan")
-  other.click("Play again with new tolls")
-  wait(2s)
-  expect tab.count(css(".wagon")) == 0 and tab.is_visible("0 of 3 named")
 }

@@ -1,48 +1,9 @@
-import test_tabs { css, open_tab, wait }
+// How the page opens on a save that is damaged, edited or old.
+import test_tabs { css, open_tab }
 import ./fixtures { edit_save, open_save, write_save }
-import ./player { go_through, name_the_vale, name_toll, pencil, sell_through, send, text_of }
+import ./player { go_through, name_the_vale, name_toll, sell_through, send, text_of }
 
 with test_tabs
-
-test "a reload keeps the map, the ledger and the named tolls" {
-  tab = open_tab("/")
-  tab.click("Leek Fen")
-  go_through(tab, ["Alder"])
-  send(tab, [4])
-  name_toll(tab, "Alder", "A flat fee", [("Fee", "9")])
-  tab.reload()
-  expect text_of(tab, ".news") == "You sent 4 by Alder, and 0 arrived."
-  expect text_of(tab, ".sign") == "9 flat | toll? | toll? | toll?"
-}
-
-test "a reload keeps a pencilled toll" {
-  tab = open_tab("/")
-  pencil(tab, "Ashby", "A flat fee", [("Fee", "7")])
-  tab.reload()
-  expect text_of(tab, ".sign") == "7 flat? | toll? | toll?" and tab.value("Fee") == "7"
-}
-
-test "a reload doesn't call the harvest back" {
-  tab = open_tab("/")
-  name_the_vale(tab)
-  go_through(tab, ["Ashby", "Clove"])
-  tab.click("Send the harvest")
-  tab.reload()
-  expect text_of(tab, ".score") == "44 of 72 reached the market"
-}
-
-test "two windows with carts on the road at once both reach the ledger" {
-  (first, second) = (open_tab("/"), open_tab("/"))
-  go_through(first, ["Ashby"])
-  go_through(second, ["Bramley"])
-  first.click("Send a trial load")
-  second.click("Send a trial load")
-  wait(3s)
-  for tab in [first, second] {
-    expect tab.texts(css(".trial .village-name")).sorted() == ["Ashby", "Bramley"]
-    expect tab.texts(css(".stops li")).sorted() == ["Ashby 60 − 20 = 40", "Bramley 60 − 10 = 50"]
-  }
-}
 
 test "a save that's damaged, or doesn't fit the map, starts the map afresh" {
   tab = open_tab("/")

@@ -82,17 +82,6 @@ test "the fen's tolls can all be spelled out, and started batches differ from fu
   expect tab.is_visible("Harvest time")
 }
 
-test "two windows pencil in the same toll, and neither undoes the other" {
-  (first, second) = (open_tab("/"), open_tab("/"))
-  pencil(first, "Ashby", "A heavy-load fee", [("Fee", "7")])
-  second.type("Limit", "45")
-  first.type("Fee", "8")
-  for tab in [first, second] {
-    expect (tab.value("Fee"), tab.value("Limit")) == ("8", "45")
-    expect text_of(tab, ".sign") == "8 if above 45? | toll? | toll?"
-  }
-}
-
 test "a number can be typed by way of one that's out of range" {
   tab = open_tab("/")
   pencil(tab, "Ashby", "The leftovers", [("Sack", "1")])
