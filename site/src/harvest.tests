@@ -1,7 +1,7 @@
 import test_tabs { css, open_tab, wait }
-import ./atlas { Region }
-import ./fixtures { drawn_year }
-import ./player { go_through, name_all, name_the_vale, sell_through, send, text_of }
+import ./player {
+  go_through, lay_two_carts, name_the_vale, open_at_harvest, sell_through, send, text_of,
+}
 
 with test_tabs
 
@@ -25,7 +25,7 @@ test "naming the last toll floods the marsh, and ends the trials" {
   expect tab.is_disabled("Send the harvest")
 }
 
-test "the harvest shows each deduction in turn, and is then compared with the best plan" {
+test "the harvest shows each deduction in turn, and then the verdict" {
   tab = open_tab("/")
   name_the_vale(tab)
   go_through(tab, ["Bramley", "Ashby", "Clove"])
@@ -42,44 +42,6 @@ test "the harvest shows each deduction in turn, and is then compared with the be
 
   wait(6s)
   expect text_of(tab, ".score") == "32 of 72 reached the market"
-  expect text_of(tab, ".standing") == "That’s 35 onions short of the best plan, which brings 67."
-  expect text_of(tab, ".ranking")
-    == "3 of the 4 open routes would have brought more of this load, the best by 14 onions."
-  expect text_of(tab, ".news").starts_with("You sold 32 onions,")
-  expect text_of(tab, ".cut") == "−22 | −16 | −2"
-  expect text_of(tab, ".chosen .sum") == "72 − 22 = 50 | 50 − 16 = 34 | 34 − 2 = 32"
-  expect text_of(tab, ".best .village-name") == "Bramley | Clove | Bramley | Clove"
-  expect text_of(tab, ".best .sum") == "50 − 0 = 50 | 50 − 4 = 46 | 22 − 0 = 22 | 22 − 1 = 21"
-  expect (tab.count(css(".leg")), tab.count(css(".best-leg"))) == (4, 6)
-}
-
-test "the best route for one cart is still 21 short of the best plan" {
-  tab = open_tab("/")
-  name_the_vale(tab)
-  sell_through(tab, ["Bramley", "Clove"])
-  expect tab.is_visible("There was a better way")
-  expect text_of(tab, ".standing") == "That’s 21 onions short of the best plan, which brings 67."
-  expect text_of(tab, ".ranking") == "None of the 4 open routes does better with this load."
-  expect text_of(tab, ".cart-heading")
-    == "One cart with 72 onions | First cart with 50 onions | Second cart with 22 onions"
-}
-
-test "one cart is praised in a year when no two do as well" {
-  tab = open_tab("/")
-  name_the_vale(tab)
-  for number in 2..=4 {
-    sell_through(tab, ["Bramley", "Clove"])
-    tab.click("Play again with new tolls")
-    name_all(tab, Region.vale.country(), drawn_year(:vale, number).tolls)
-  }
-
-  sell_through(tab, ["Bramley", "Clove"])
-  expect text_of(tab, ".score") == "65 of 83 reached the market"
-  expect tab.is_visible("You know your onions!") and tab.count(css(".best, .best-leg")) == 0
-  expect text_of(tab, ".standing") == "No plan of one or two carts does better."
-  expect text_of(tab, ".rosettes .won b") == "Thrift | Sharp eye | Best route | Full market"
-  expect tab.is_visible("Shallot Vale (4 of 4 rosettes)")
-  expect text_of(tab, ".ranking") == "None of the 4 open routes does better with this load."
 }
 
 test "watching the best plan, and leaving halfway, doesn't change the result" {
@@ -134,5 +96,25 @@ test "each cut is marked at the village that took it" {
   for (village, cut) in [("Bramley", "−22"), ("Ashby", "−16"), ("Clove", "−2")] {
     place = tab.attribute(css(".pin", showing: village), "style")
     expect place is not none and tab.attribute(css(".pin", text: cut), "style") == place
+  }
+}
+
+test "the first cart is watched and then the second, and both outlast a reload" {
+  tab = open_at_harvest(:vale)
+  lay_two_carts(tab, 50, ["Bramley", "Clove"], ["Ashby", "Clove"])
+  tab.click("Send the harvest")
+  for _ in 0..2 {
+    expect text_of(tab, ".news") == "First cart: setting out with 50 onions…"
+    wait(7500ms)
+    expect text_of(tab, ".news") == "Second cart: setting out with 22 onions…"
+    expect text_of(tab, ".sum") == "50 − 0 = 50 | 50 − 4 = 46"
+    expect not tab.is_disabled("Skip to the market")
+    wait(1s)
+    expect text_of(tab, ".news") == "Second cart: Ashby takes 7 of 22, leaving 15."
+    expect tab.count(css(".paid")) == 7
+    tab.reload()
+    expect text_of(tab, ".news").starts_with("You sold 60 onions,")
+    expect text_of(tab, ".cut.cart-0") == "free | −4" and text_of(tab, ".cut.cart-1") == "−7 | −1"
+    tab.click("Watch your plan")
   }
 }

@@ -1,12 +1,10 @@
 import test_tabs { BrowserTab, css, wait }
 import ./player {
-  go_through, lay_two_carts, typed_loads, open_at_harvest, sell, set_first_load, text_of,
+  go_through, harvest_rosettes, lay_two_carts, open_at_harvest, sell, set_first_load, text_of,
+  typed_loads,
 }
 
 with test_tabs
-
-// Thrift and Sharp eye are won in all of these games.
-fn harvest_rosettes(tab: BrowserTab) -> Text { tab.texts(css(".rosettes .won b"))[2..].join(" | ") }
 
 test "the second cart takes half the harvest, and needs a route of its own" {
   tab = open_at_harvest(:vale)
@@ -80,64 +78,10 @@ test "the map shows both routes, and which one is being laid" {
   expect tab.attribute("Go through Ashby", "aria-pressed") == "true"
 }
 
-test "the odd onion goes in the first cart, and the fen's best split wins both harvest rosettes" {
+test "the odd onion goes in the first cart" {
   tab = open_at_harvest(:fen)
   tab.click("Add a second cart")
   expect typed_loads(tab) == "50 and 49"
-  tab.click("Remove the second cart")
-  lay_two_carts(tab, 85, ["Bittern", "Dabwick"], ["Bittern", "Cress"])
-  sell(tab)
-  expect text_of(tab, ".chosen .sum") == "85 − 10 = 75 | 75 − 0 = 75 | 14 − 2 = 12 | 12 − 2 = 10"
-  expect text_of(tab, ".score") == "85 of 99 reached the market"
-  expect harvest_rosettes(tab) == "Best route | Full market"
-}
-
-test "each cart is ranked for its own load, even one that arrives empty" {
-  tab = open_at_harvest(:fen)
-  lay_two_carts(tab, 94, ["Alder", "Cress"], ["Alder", "Cress"])
-  sell(tab)
-  expect text_of(tab, ".chosen .sum") == "94 − 9 = 85 | 85 − 9 = 76 | 5 − 5 = 0 | 0 − 0 = 0"
-  expect tab.texts(css(".ranking")) == [
-    "None of the 13 open routes does better with this load.",
-    "1 of the 13 open routes would have brought more of this load, the best by 2 onions.",
-  ]
-  expect text_of(tab, ".score") == "76 of 99 reached the market"
-  expect text_of(tab, ".standing") == "That’s 9 onions short of the best plan, which brings 85."
-  expect harvest_rosettes(tab) == ""
-}
-
-test "the best routes for a poor split win Best route, but not Full market" {
-  tab = open_at_harvest(:marches)
-  lay_two_carts(tab, 60, ["Arden", "Dore", "Frith"], ["Arden", "Dore", "Frith"])
-  sell(tab)
-  expect text_of(tab, ".chosen li:last-child .sum b") == "44 | 44"
-  expect text_of(tab, ".standing") == "That’s 2 onions short of the best plan, which brings 90."
-  expect harvest_rosettes(tab) == "Best route"
-  expect text_of(tab, ".best .cart-heading")
-    == "First cart with 81 onions | Second cart with 39 onions"
-  expect text_of(tab, ".best .village-name")
-    == "Bailey | Corve | Dore | Frith | Bailey | Corve | Dore | Frith"
-  expect text_of(tab, ".best li:last-child .sum b") == "61 | 29"
-}
-
-test "the first cart is watched and then the second, and both outlast a reload" {
-  tab = open_at_harvest(:vale)
-  lay_two_carts(tab, 50, ["Bramley", "Clove"], ["Ashby", "Clove"])
-  tab.click("Send the harvest")
-  for _ in 0..2 {
-    expect text_of(tab, ".news") == "First cart: setting out with 50 onions…"
-    wait(7500ms)
-    expect text_of(tab, ".news") == "Second cart: setting out with 22 onions…"
-    expect text_of(tab, ".sum") == "50 − 0 = 50 | 50 − 4 = 46"
-    expect not tab.is_disabled("Skip to the market")
-    wait(1s)
-    expect text_of(tab, ".news") == "Second cart: Ashby takes 7 of 22, leaving 15."
-    expect tab.count(css(".paid")) == 7
-    tab.reload()
-    expect text_of(tab, ".news").starts_with("You sold 60 onions,")
-    expect text_of(tab, ".cut.cart-0") == "free | −4" and text_of(tab, ".cut.cart-1") == "−7 | −1"
-    tab.click("Watch your plan")
-  }
 }
 
 fn tab_to(tab: BrowserTab, label: Str, key: Str = "tab") {

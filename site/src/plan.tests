@@ -24,7 +24,7 @@ test "a plan has one cart or two, which hold the whole harvest and each have a r
   expect not is_plan(roads, 72, List.filled(3, trip(24, [1, 2])))
 }
 
-test "the best plans of the first years are those that the ticket gives" {
+test "in their first years, the vale, the fen and the marches each have a best plan of two carts" {
   expect first_best(:vale) == some([trip(50, [1, 2]), trip(22, [1, 2])])
   expect first_best(:fen) == some([trip(85, [1, 3]), trip(14, [1, 2])])
   expect first_best(:marches) == some([trip(81, [1, 2, 3, 5]), trip(39, [1, 2, 3, 5])])
@@ -45,7 +45,7 @@ test "there's no plan without an onion, or without a road to market" {
   expect best_plan(harvest_roads(:vale), tolls, 1)?.size == 1
 }
 
-// The lower, the sooner a plan is shown. This is written from the ticket, apart from the search.
+// The lower, the sooner a plan is shown. This is written from README.md, apart from the search.
 fn rank(tolls: [Toll], plan: [Trip]) -> (Int, Int, Int, Int) {
   var sold = 0, stops = 0
   for cart in plan {

@@ -106,3 +106,8 @@ pub fn sell_through(tab: BrowserTab, names: [Str]) {
   go_through(tab, names)
   sell(tab)
 }
+
+// The rosettes that the harvest has won, in a game that has won Thrift and Sharp eye.
+pub fn harvest_rosettes(tab: BrowserTab) -> Text {
+  tab.texts(css(".rosettes .won b"))[2..].join(" | ")
+}

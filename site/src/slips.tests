@@ -76,7 +76,7 @@ test "a second tap where Put that plan back was doesn't send the harvest" {
   expect tab.is_visible("On the road")
 }
 
-test "nor does a second tap after removing or adding a cart" {
+test "a second tap after removing or adding a cart doesn't send the harvest" {
   tab = open_window(390, 844, true)
   name_the_vale(tab)
   lay_two_carts(tab, 50, ["Bramley", "Clove"], ["Ashby", "Clove"])

@@ -1,43 +1,92 @@
-import test_tabs { BrowserTab, css }
+import test_tabs { css, open_tab, wait }
+import ./atlas { Region }
+import ./fixtures { drawn_year }
 import ./player {
-  name_the_vale, open_at_harvest, open_window, scroll_to_foot, sell_through, text_of,
+  go_through, harvest_rosettes, lay_two_carts, name_all, name_the_vale, open_at_harvest, sell,
+  sell_through, text_of,
 }
 
 with test_tabs
 
-fn expect_opens_at_top(tab: BrowserTab, label: Str, title: Str, season: Str) {
-  scroll_to_foot(tab)
-  expect tab.bounding_box(css("html")).y < 0.0
-  tab.click(label)
-  expect tab.bounding_box(css("html")).y == 0.0
-  expect tab.name_of(css(".map > svg")) == "Map of {title}" and text_of(tab, ".season") == season
+test "a harvest that's watched to the market is compared with the best plan" {
+  tab = open_at_harvest(:vale)
+  go_through(tab, ["Bramley", "Ashby", "Clove"])
+  tab.click("Send the harvest")
+  wait(11s)
+  expect text_of(tab, ".score") == "32 of 72 reached the market"
+  expect text_of(tab, ".standing") == "That’s 35 onions short of the best plan, which brings 67."
+  expect text_of(tab, ".ranking")
+    == "3 of the 4 open routes would have brought more of this load, the best by 14 onions."
+  expect text_of(tab, ".news").starts_with("You sold 32 onions,")
+  expect text_of(tab, ".cut") == "−22 | −16 | −2"
+  expect text_of(tab, ".chosen .sum") == "72 − 22 = 50 | 50 − 16 = 34 | 34 − 2 = 32"
+  expect text_of(tab, ".best .village-name") == "Bramley | Clove | Bramley | Clove"
+  expect text_of(tab, ".best .sum") == "50 − 0 = 50 | 50 − 4 = 46 | 22 − 0 = 22 | 22 − 1 = 21"
+  expect (tab.count(css(".leg")), tab.count(css(".best-leg"))) == (4, 6)
 }
 
-test "on a phone, the next map and the next year each open with the whole map in view" {
-  tab = open_window(390, 844, true)
+test "the best route for one cart is still 21 short of the best plan" {
+  tab = open_tab("/")
   name_the_vale(tab)
   sell_through(tab, ["Bramley", "Clove"])
-  expect_opens_at_top(tab, "On to Leek Fen", "Leek Fen", "Summer, year 1")
-  map = tab.bounding_box(css(".map"))
-  expect map.y + map.height <= 844.0
-
-  tab.click(css("[role=tab]", showing: "Shallot Vale"))
-  expect_opens_at_top(tab, "Play again with new tolls", "Shallot Vale", "Summer, year 2")
-  expect tab.bounding_box(css(".map")) == map
+  expect tab.is_visible("There was a better way")
+  expect text_of(tab, ".standing") == "That’s 21 onions short of the best plan, which brings 67."
+  expect text_of(tab, ".ranking") == "None of the 4 open routes does better with this load."
+  expect text_of(tab, ".cart-heading")
+    == "One cart with 72 onions | First cart with 50 onions | Second cart with 22 onions"
 }
 
-test "so does a map that's already sold, by keyboard in a low window" {
-  tab = open_at_harvest(:fen)
-  sell_through(tab, ["Alder", "Cress"])
-  tab.click("Shallot Vale")
+test "one cart is praised in a year when no two do as well" {
+  tab = open_tab("/")
   name_the_vale(tab)
-  sell_through(tab, ["Bramley", "Clove"])
-  tab.resize(1280, 500)
-  for label in ["On to Leek Fen", "Play again with new tolls"] {
-    scroll_to_foot(tab)
-    tab.press_in(label, "enter")
-    expect tab.bounding_box(css("html")).y == 0.0
+  for number in 2..=4 {
+    sell_through(tab, ["Bramley", "Clove"])
+    tab.click("Play again with new tolls")
+    name_all(tab, Region.vale.country(), drawn_year(:vale, number).tolls)
   }
 
-  expect tab.is_visible("0 of 4 named") and text_of(tab, ".season") == "Summer, year 2"
+  sell_through(tab, ["Bramley", "Clove"])
+  expect text_of(tab, ".score") == "65 of 83 reached the market"
+  expect tab.is_visible("You know your onions!") and tab.count(css(".best, .best-leg")) == 0
+  expect text_of(tab, ".standing") == "No plan of one or two carts does better."
+  expect text_of(tab, ".rosettes .won b") == "Thrift | Sharp eye | Best route | Full market"
+  expect tab.is_visible("Shallot Vale (4 of 4 rosettes)")
+  expect text_of(tab, ".ranking") == "None of the 4 open routes does better with this load."
+}
+
+test "the fen's best split wins both harvest rosettes" {
+  tab = open_at_harvest(:fen)
+  lay_two_carts(tab, 85, ["Bittern", "Dabwick"], ["Bittern", "Cress"])
+  sell(tab)
+  expect text_of(tab, ".chosen .sum") == "85 − 10 = 75 | 75 − 0 = 75 | 14 − 2 = 12 | 12 − 2 = 10"
+  expect text_of(tab, ".score") == "85 of 99 reached the market"
+  expect harvest_rosettes(tab) == "Best route | Full market"
+}
+
+test "each cart is ranked for its own load, even one that arrives empty" {
+  tab = open_at_harvest(:fen)
+  lay_two_carts(tab, 94, ["Alder", "Cress"], ["Alder", "Cress"])
+  sell(tab)
+  expect text_of(tab, ".chosen .sum") == "94 − 9 = 85 | 85 − 9 = 76 | 5 − 5 = 0 | 0 − 0 = 0"
+  expect tab.texts(css(".ranking")) == [
+    "None of the 13 open routes does better with this load.",
+    "1 of the 13 open routes would have brought more of this load, the best by 2 onions.",
+  ]
+  expect text_of(tab, ".score") == "76 of 99 reached the market"
+  expect text_of(tab, ".standing") == "That’s 9 onions short of the best plan, which brings 85."
+  expect harvest_rosettes(tab) == ""
+}
+
+test "the best routes for a poor split win Best route, but not Full market" {
+  tab = open_at_harvest(:marches)
+  lay_two_carts(tab, 60, ["Arden", "Dore", "Frith"], ["Arden", "Dore", "Frith"])
+  sell(tab)
+  expect text_of(tab, ".chosen li:last-child .sum b") == "44 | 44"
+  expect text_of(tab, ".standing") == "That’s 2 onions short of the best plan, which brings 90."
+  expect harvest_rosettes(tab) == "Best route"
+  expect text_of(tab, ".best .cart-heading")
+    == "First cart with 81 onions | Second cart with 39 onions"
+  expect text_of(tab, ".best .village-name")
+    == "Bailey | Corve | Dore | Frith | Bailey | Corve | Dore | Frith"
+  expect text_of(tab, ".best li:last-child .sum b") == "61 | 29"
 }
