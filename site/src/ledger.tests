@@ -143,9 +143,51 @@ test "each page of the ledger has the lines of its own trials" {
   ]
 }
 
-test "a trial's lines fit a phone" {
-  tab = open_tab("/")
-  tab.resize(each(390, 360), 800)
+// Nothing scrolls sideways, and nothing spills out of its cell.
+fn fits(tab: BrowserTab) -> Bool {
+  not tab.overflows_horizontally(css("html, .ledger, .ledger :is(:has(> table), td, ol)"))
+}
+
+// Dewpond has the longest name of any village.
+fn send_by_dewpond(tab: BrowserTab) {
+  tab.click("Chive Downs")
+  go_through(tab, ["Amble", "Dewpond"])
+  send(tab, [120])
+}
+
+fn pencil_a_misfit(tab: BrowserTab) {
+  for village in ["Amble", "Dewpond"] { pencil(tab, village, "A flat fee", [("Fee", "30")]) }
+  expect rows(tab) == ["1, Amble → Dewpond, 120, 78, 42, ✗ would lose 60"]
+}
+
+// Phones, upright and on their sides, and the narrowest windows with the toll book beside the
+// ledger.
+const mouse_windows: List<(Int, Int)> = [
+  (320, 640), (360, 800), (381, 640), (390, 800), (568, 640), (981, 800), (1000, 800), (1024, 800),
+  (1037, 800),
+]
+
+const touch_windows: List<(Int, Int)> = [
+  (320, 320), (561, 320), (583, 320), (1024, 320), (568, 320),
+]
+
+fn expect_fits_tight_windows(tab: BrowserTab, has_touch: Bool) {
+  for (width, height) in if has_touch { touch_windows } else { mouse_windows } {
+    tab.resize(width, height)
+    expect fits(tab)
+  }
+}
+
+test "an everyday ledger fits the tightest windows, whichever column it's sorted by" {
+  set_time_limit(120s)
+  has_touch = each(false, true)
+  tab = open_window(568, 320, has_touch)
+  go_through(tab, ["Bramley", "Clove"])
+  send(tab, [60])
+  expect rows(tab) == ["1, Bramley → Clove, 60, 46, 14, –"]
+  expect_fits_tight_windows(tab, has_touch)
+
+  // This trial has a long route, and every figure of its lines is given.
   tab.click("Garlic Marches")
   name_toll(tab, "Bailey", "So many per batch", [("Fee", "2"), ("Batch", "15")])
   name_toll(tab, "Corve", "The leftovers", [("Sack", "7")])
@@ -155,58 +197,17 @@ test "a trial's lines fit a phone" {
   pencil(tab, "Frith", "A flat fee", [("Fee", "30")])
   expect lines(tab)
     == "Bailey 120 − 16 = 104 | Corve 104 − 6 = 98 | Dore 98 − 22 = 76 | Frith 76 − 12 = 64"
-  for box in ["html", ".ledger", ".ledger :has(> table)"] {
-    expect not tab.overflows_horizontally(css(box))
-  }
-}
+  expect_fits_tight_windows(tab, has_touch)
 
-test "the ledger fits any phone, with its longest name and however it's sorted" {
-  tab = open_tab("/")
-  tab.resize(each(320, 381, 568), 640)
-  tab.click("Chive Downs")
-  go_through(tab, ["Amble", "Dewpond"])
-  send(tab, [120])
-  for column in ["Sent", "Arrived", "Lost", "No."] {
-    tab.click(column)
-    expect not tab.overflows_horizontally(css(".ledger :has(> table)"))
-  }
-}
-
-// Nothing scrolls sideways, and nothing spills out of its cell.
-fn fits(tab: BrowserTab) -> Bool {
-  not tab.overflows_horizontally(css("html, .ledger, .ledger :is(:has(> table), td, ol)"))
-}
-
-fn pencil_a_misfit(tab: BrowserTab) {
-  tab.click("Chive Downs")
-  go_through(tab, ["Amble", "Dewpond"])
-  send(tab, [120])
-  for village in ["Amble", "Dewpond"] { pencil(tab, village, "A flat fee", [("Fee", "30")]) }
-  expect rows(tab) == ["1, Amble → Dewpond, 120, 78, 42, ✗ would lose 60"]
-}
-
-test "the ledger fits beside the toll book in a narrow window" {
-  tab = open_tab("/")
-  pencil_a_misfit(tab)
-  for width in [981, 1000, 1024, 1037] {
-    tab.resize(width, 800)
-    expect fits(tab)
-  }
-}
-
-test "the ledger fits a touch screen that's on its side, sorted by any column" {
-  set_time_limit(120s)
-  tab = open_window(568, 320, true)
-  go_through(tab, ["Bramley", "Clove"])
-  send(tab, [60])
-  expect rows(tab) == ["1, Bramley → Clove, 60, 46, 14, –"] and fits(tab)
-
-  pencil_a_misfit(tab)
-  for column in ["Sent", "Arrived", "Lost", "No."] {
-    tab.tap(column)
-    for width in [320, 561, 568, 583, 1024] {
-      tab.resize(width, 320)
-      expect fits(tab)
+  // In so low a window, the toasts for those tolls cover the map until they go.
+  wait(5s)
+  send_by_dewpond(tab)
+  for has_misfit in [false, true] {
+    if has_misfit { pencil_a_misfit(tab) }
+    expect_fits_tight_windows(tab, has_touch)
+    for column in ["Sent", "Arrived", "Lost", "No."] {
+      if has_touch { tab.tap(column) } else { tab.click(column) }
+      expect_fits_tight_windows(tab, has_touch)
     }
   }
 }
@@ -215,6 +216,7 @@ test "the ledger fits a touch screen that's on its side, sorted by any column" {
 test "the widest ledger fits at each width, by mouse and by touch" {
   set_time_limit(180s)
   tab = open_window(1280, 800, each(false, true))
+  send_by_dewpond(tab)
   pencil_a_misfit(tab)
   pencil(tab, "Amble", "All above a limit", [("Limit", "1")])
   var game = saved_game(tab, :downs)
