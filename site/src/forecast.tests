@@ -86,3 +86,17 @@ test "putting back a plan of one cart takes the second away" {
   tab.click("Put that plan back")
   expect text_of(tab, ".news") == "Forecast: 46 of 72" and tab.is_visible("Add a second cart")
 }
+
+test "a plan that's laid on the way to a bad load counts for the best so far" {
+  tab = open_at_harvest(:vale)
+  lay_two_carts(tab, 36, ["Ashby", "Clove"], ["Bramley", "Clove"])
+  expect text_of(tab, ".so-far p") == "Best so far: 55 onions"
+  set_first_load(tab, "2")
+  for key in ["2", "0"] { tab.press(key) }
+  expect typed_loads(tab) == "220 and "
+  expect text_of(tab, ".news") == "Each cart takes from 1 to 71 whole onions."
+  expect text_of(tab, ".so-far p") == "Best so far: 60 onions"
+  tab.click("Put that plan back")
+  expect typed_loads(tab) == "22 and 50"
+  expect text_of(tab, ".news") == "Forecast: 14 + 46 = 60 of 72"
+}

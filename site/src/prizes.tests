@@ -1,5 +1,8 @@
-import test_tabs { css, open_tab }
-import ./player { ask_at_inn, go_through, name_the_vale, name_toll, sell_through, send, text_of }
+import test_tabs { css, open_tab, wait }
+import ./player {
+  ask_at_inn, go_through, lay_two_carts, name_the_vale, name_toll, open_at_harvest, sell_through,
+  send, text_of,
+}
 
 with test_tabs
 
@@ -40,4 +43,19 @@ test "the next year starts afresh, and the map keeps its rosettes" {
   expect text_of(tab, ".season") == "Summer, year 2"
   expect text_of(tab, ".sign") == "toll? | toll? | toll?"
   expect tab.count(css(".flood, .leg")) == 0 and tab.count(css(".pips .won")) == 2
+}
+
+test "a map's tab keeps its rosettes back while the carts are on the road" {
+  tab = open_at_harvest(:vale)
+  lay_two_carts(tab, 50, ["Bramley", "Clove"], ["Ashby", "Clove"])
+  for label in ["Send the harvest", "Watch your plan"] {
+    tab.click(label)
+    for _ in 0..2 {
+      expect tab.is_visible("On the road") and tab.count(css(".pips")) == 0
+      wait(7500ms)
+    }
+
+    expect tab.is_visible("Shallot Vale (2 of 4 rosettes)")
+    expect text_of(tab, ".rosettes .won b") == "Thrift | Sharp eye"
+  }
 }

@@ -1,7 +1,10 @@
-// How the page opens on a save that is damaged, edited or old.
+// What the page saves, and how it opens on a save that's damaged, edited or old.
 import test_tabs { css, open_tab }
-import ./fixtures { edit_save, open_save, write_save }
-import ./player { go_through, name_the_vale, name_toll, sell_through, send, text_of }
+import ./fixtures { edit_save, open_save, saved_text, write_save }
+import ./player {
+  go_through, lay_two_carts, name_the_vale, name_toll, open_at_harvest, pencil, sell, sell_through,
+  send, text_of,
+}
 
 with test_tabs
 
@@ -84,4 +87,46 @@ test "a save may leave out the last map, and whatever is empty" {
   go_through(tab, ["Ashby"])
   send(tab, [60])
   expect text_of(tab, ".news") == "You sent 60 by Ashby, and 55 arrived."
+}
+
+const two_cart_save = `{"last_region":"vale","games":[["vale",{"region":"vale","year":{"number":1,`
+  + `"tolls":[{"share":[3,"down"]},{"above":50},{"per_batch":[1,12,"full"]}],"harvest":72},`
+  + `"notes":[{"named":{"share":[3,"down"]},"refused":[],"gossip":"nothing"},`
+  + `{"named":{"above":50},"refused":[],"gossip":"nothing"},`
+  + `{"named":{"per_batch":[1,12,"full"]},"refused":[],"gossip":"nothing"}],`
+  + `"trials":[],"harvest_route":[1,2],"second_cart":{"load":22,"route":[0,2]},`
+  + `"best_so_far":[{"load":50,"route":[1,2]},{"load":22,"route":[0,2]}]}]],"past_records":[]}`
+
+test "a game that's sold in two carts is saved in the words that it always was" {
+  tab = open_at_harvest(:vale)
+  lay_two_carts(tab, 50, ["Bramley", "Clove"], ["Ashby", "Clove"])
+  sell(tab)
+  expect saved_text(tab) == two_cart_save
+}
+
+test "a game that was saved with two carts opens at its verdict, and is saved again unchanged" {
+  tab = open_save(two_cart_save)
+  expect text_of(tab, ".score") == "60 of 72 reached the market"
+  expect text_of(tab, ".standing") == "That’s 7 onions short of the best plan, which brings 67."
+  tab.click("On to Leek Fen")
+  expect saved_text(tab) == two_cart_save.replace(`"last_region":"vale"`, `"last_region":"fen"`)
+}
+
+test "damage to the pencilled tolls spares the game, and the next pencilling is kept" {
+  tab = open_tab("/")
+  go_through(tab, ["Ashby"])
+  send(tab, [60])
+  name_toll(tab, "Bramley", "All above a limit", [("Limit", "50")])
+  pencil(tab, "Ashby", "A flat fee", [("Fee", "7")])
+  expect text_of(tab, ".sign") == "7 flat? | all above 50 | toll?"
+
+  tab.store(:local, "onion-road-pencil", "nonsense")
+  tab.reload()
+  expect text_of(tab, ".sign") == "toll? | all above 50 | toll?"
+  expect text_of(tab, ".route") == "Pick villages on the map to lay a route to the market."
+  expect text_of(tab, ".stops li") == "Ashby 60 − 20 = 40" and tab.is_visible("1 of 3 named")
+
+  pencil(tab, "Ashby", "A flat fee", [("Fee", "8")])
+  tab.reload()
+  expect text_of(tab, ".sign") == "8 flat? | all above 50 | toll?" and tab.value("Fee") == "8"
 }

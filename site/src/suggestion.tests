@@ -1,4 +1,4 @@
-import test_tabs { BrowserTab, open_tab }
+import test_tabs { BrowserTab, css, open_tab }
 import ./fixtures { drawn_year, new_game, open_game }
 import ./game { Game }
 import ./player { ask_at_inn, go_through, name_toll, pencil_toll, send, text_of }
@@ -43,12 +43,19 @@ test "a suggestion stays with a toll that the trials have settled" {
 }
 
 // Chalk takes everything above a limit, which Ewell's sacks of 15 then blur.
-fn open_tenth_downs() -> BrowserTab {
+fn open_tenth_downs_with_barrow_named() -> BrowserTab {
   tab = open_game(new_game(:downs, drawn_year(:downs, 10)))
   name_toll(tab, "Barrow", "So many per batch", [
     ("Fee", "2"), ("Batch", "8"), ("Batches counted", "started"),
   ])
-  name_toll(tab, "Ewell", "The leftovers", [("Sack", "15")])
+  tab
+}
+
+fn name_ewell(tab: BrowserTab) { name_toll(tab, "Ewell", "The leftovers", [("Sack", "15")]) }
+
+fn open_tenth_downs() -> BrowserTab {
+  tab = open_tenth_downs_with_barrow_named()
+  name_ewell(tab)
   expect suggested(tab) == "Farm → Barrow → Chalk → Ewell → Market"
   tab
 }
@@ -95,4 +102,24 @@ test "a suggestion moves on when only a toll that's been refused could be told a
   expect suggested(tab) == "Farm → Barrow → Chalk → Ewell → Market"
   name_toll(tab, "Chalk", "A heavy-load fee", [("Fee", "12"), ("Limit", "85")])
   expect suggested(tab) == "Farm → Barrow → Ewell → Dewpond → Market"
+}
+
+test "a trial with two unnamed tolls on its route counts once one of them is named" {
+  tab = open_tenth_downs_with_barrow_named()
+  go_through(tab, ["Barrow", "Chalk", "Ewell"])
+  send(tab, [117, 106, 120, 61, 101, 109, 102, 116])
+  expect suggested(tab) == "Farm → Barrow → Ewell → Market"
+  name_ewell(tab)
+  expect suggested(tab) == "Farm → Barrow → Ewell → Dewpond → Market"
+}
+
+test "a suggestion comes back to a toll that the innkeeper has settled, until it's named" {
+  tab = open_tenth_downs()
+  send(tab, [120])
+  ask_at_inn(tab)
+  expect suggested(tab) == "Farm → Barrow → Ewell → Dewpond → Market"
+  tab.click(css("[role=tab]", text: "Chalk"))
+  ask_at_inn(tab)
+  expect text_of(tab, ".gossip") == "The innkeeper sighs. “They take everything above 85.”"
+  expect suggested(tab) == "Farm → Barrow → Chalk → Ewell → Market"
 }

@@ -1,5 +1,5 @@
 import test_tabs { css, open_tab }
-import ./player { go_through, name_toll, pencil, sell_through, send, text_of }
+import ./player { go_through, name_the_vale, name_toll, pencil, sell_through, send, text_of }
 
 with test_tabs
 
@@ -112,4 +112,21 @@ test "Enter in a number leaves the toll pencilled, and costs no rosette" {
   sell_through(tab, ["Bramley", "Clove"])
   expect text_of(tab, ".score") == "46 of 72 reached the market"
   expect text_of(tab, ".rosettes .won b") == "Thrift | Sharp eye | Best route"
+}
+
+test "a refused toll can't be proposed again in other words, and each other mistake counts" {
+  tab = open_tab("/")
+  name_toll(tab, "Ashby", "A share", [("Share", "a quarter"), ("Rounding", "down")])
+  pencil(tab, "Ashby", "So many per batch", [("Fee", "1"), ("Batch", "4")])
+  expect text_of(tab, ".refusal").starts_with("The gatekeeper shakes her head.")
+  expect tab.is_disabled("Name this toll")
+
+  tab.type("Batches counted", "started")
+  tab.click("Name this toll")
+  expect text_of(tab, ".refused") == "Refused: 1/4, round down · 1 per started 4"
+
+  name_the_vale(tab)
+  sell_through(tab, ["Bramley", "Clove"])
+  expect text_of(tab, ".rosettes li:not(.won) b") == "Sharp eye | Full market"
+  expect text_of(tab, ".rosettes li:not(.won) small") == "2 wrong guesses | fell short"
 }

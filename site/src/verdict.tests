@@ -2,8 +2,8 @@ import test_tabs { css, open_tab, wait }
 import ./atlas { Region }
 import ./fixtures { drawn_year }
 import ./player {
-  go_through, harvest_rosettes, lay_two_carts, name_all, name_the_vale, open_at_harvest, sell,
-  sell_through, text_of,
+  ask_at_inn, go_through, harvest_rosettes, lay_two_carts, name_all, name_the_vale, open_at_harvest,
+  sell, sell_through, text_of,
 }
 
 with test_tabs
@@ -89,4 +89,21 @@ test "the best routes for a poor split win Best route, but not Full market" {
   expect text_of(tab, ".best .village-name")
     == "Bailey | Corve | Dore | Frith | Bailey | Corve | Dore | Frith"
   expect text_of(tab, ".best li:last-child .sum b") == "61 | 29"
+}
+
+test "the best plan with its carts swapped ties it, and the last map has none to go on to" {
+  tab = open_tab("/")
+  tab.click("Garlic Marches")
+  ask_at_inn(tab)
+  name_all(tab, Region.marches.country(), Region.marches.first_year().tolls)
+  route: List<Str> = ["Bailey", "Corve", "Dore", "Frith"]
+  lay_two_carts(tab, 39, route, route)
+  sell(tab)
+  expect text_of(tab, ".chosen li:last-child .sum b") == "29 | 61"
+  expect text_of(tab, ".score") == "90 of 120 reached the market"
+  expect tab.is_visible("You know your onions!")
+  expect text_of(tab, ".rosettes small")
+    == "0 trials, par 49 | asked at the inn | unbeaten | best total"
+  expect text_of(tab, ".rosettes .won b") == "Thrift | Best route | Full market"
+  expect text_of(tab, ".verdict > .row button") == "Play again with new tolls"
 }
