@@ -1,7 +1,7 @@
 // Sets the player's beliefs against their trials. Nothing here sees the true tolls.
 import fields
-import ./game { Trial }
 import ./haul { left_after }
+import ./knowledge { Trial }
 import ./roads { Village }
 import ./toll { Load, Toll, cart_capacity }
 

@@ -2,7 +2,8 @@
 import json { Json }
 import test_tabs { BrowserTab, open_blank_tab }
 import ./atlas { Region }
-import ./game { Game, Note }
+import ./game { Game }
+import ./knowledge { Note }
 import ./progress { Progress }
 import ./year { Year, draw_year }
 

@@ -4,6 +4,7 @@ import json { Json }
 import ./atlas { Region }
 import ./clues { Lead }
 import ./haul { all_arrivals, arrival, left_after, take_alike }
+import ./knowledge { Note, Trial, is_honest }
 import ./plan {
   Plan, Receipt, Trip, are_complete, best_plan, brought, comes_no_later, is_plan, only_receipt,
   plan_of, receipts, same_receipts, sold, sold_is_brought,
@@ -11,21 +12,12 @@ import ./plan {
 import ./reckoning { Line, gives_as_much, is_certain, is_true_of, reckon }
 import ./roads { Road, Route, Village, all_routes, high_roads, is_route }
 import ./suggestion { is_eligible, suggest }
-import ./toll { Kind, Load, Toll }
+import ./toll { Load, Toll }
 import ./year { Year, draw_year, is_good_puzzle }
 
 part secrecy
 
 pub type Stage = deducing | planning | sold
-
-// A load that was sent to see what would arrive.
-pub data Trial { route: Route, sent: Load, arrived: Load }
-
-// What the innkeeper has let slip about a toll.
-pub type Gossip = nothing | kind(Kind) | everything(Toll)
-
-// What the player has learned about one village.
-pub data Note { named: Toll? = none, refused: List<Toll> = [], gossip: Gossip = :nothing }
 
 pub type Game {
   pub readonly region: Region,
@@ -60,9 +52,6 @@ pub type Game {
     if is_possible(old self) { is_possible(self) }
   }
 
-Trial is Json
-Gossip is Json
-Note is Json
 pub Game is Json
 
 pub fn Game.new(region: Region) -> Game { begin(region, region.first_year()) }
@@ -100,13 +89,6 @@ pub spec fn is_possible(game: Game) -> Bool {
     }
 }
 
-// The innkeeper doesn't lie, and the right toll isn't among those that the page won't propose
-// again.
-pub spec fn is_honest(note: Note, toll: Toll) -> Bool {
-  (note.gossip == :nothing or note.gossip == :kind(toll.kind()) or note.gossip == :everything(toll))
-    and every refused in note.refused { not refused.matches(toll) }
-}
-
 // A game that was saved may have been damaged or edited since, or its map may have changed.
 pub fn Game.fits(self, region: Region) -> Bool {
   claim result == (@region == region and is_possible(self))
@@ -128,16 +110,6 @@ pub fn Game.fits(self, region: Region) -> Bool {
 
 fn is_plan_or_none(roads: [Road], harvest: Load, plan: Plan?) -> Bool {
   if plan is some(carts) { is_plan(roads, harvest, carts) } else { true }
-}
-
-fn Trial.is_true(self, tolls: [Toll]) -> Bool { @arrived == arrival(tolls, @route, @sent) }
-
-pub fn Note.is_true(self, toll: Toll) -> Bool {
-  not @has_refused(toll) and match @gossip {
-    :nothing => true
-    :kind(kind) => kind == toll.kind()
-    :everything(told) => told == toll
-  }
 }
 
 pub fn Game.year_number(self) -> Int { @year.number }
@@ -243,8 +215,6 @@ pub fn Game.propose(edit self, village: Village, toll: Toll) -> Bool {
 
   is_right
 }
-
-pub fn Note.has_refused(self, toll: Toll) -> Bool { @refused.any(other => other.matches(toll)) }
 
 // The innkeeper tells the kind of toll first, and the whole of it if asked again.
 pub fn Game.ask_at_inn(edit self, village: Village) {

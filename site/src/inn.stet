@@ -1,7 +1,7 @@
 // Hints from the innkeeper, for a player who's stuck.
 import icons { Icon }
 import widgets/dialog
-import ./game { Gossip }
+import ./knowledge { Gossip }
 import ./roads { Village }
 import ./session
 import ./wording

@@ -1,7 +1,8 @@
 // The map that's open, and the game on it. Every move is made on the newest saved game.
 import storage
 import ./atlas { Region }
-import ./game { Game, Gossip }
+import ./game { Game }
+import ./knowledge { Gossip }
 import ./plan { Plan }
 import ./progress { Progress, read_save }
 import ./roads { Route, Village }

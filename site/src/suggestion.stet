@@ -2,8 +2,8 @@
 // each village, and nothing here sees an unnamed toll.
 import ./clues { Lead, arrive_alike, shortest_first }
 import ./evidence { expected_arrival }
-import ./game { Note, Trial, is_honest }
 import ./haul { left_after }
+import ./knowledge { Note, Trial, is_honest }
 import ./roads { Road, Route, Village, is_route }
 import ./suspects { all_tolls }
 import ./toll { Load, Toll, cart_capacity }

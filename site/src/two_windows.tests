@@ -1,7 +1,7 @@
 // Two windows play the same saved game at once.
 import test_tabs { BrowserTab, css, open_tab, wait }
 import ./fixtures { saved_game }
-import ./game { Gossip }
+import ./knowledge { Gossip }
 import ./player {
   ask_at_inn, go_through, lay_two_carts, name_the_vale, name_toll, open_at_harvest, pencil, sell,
   sell_through, text_of,
