@@ -6,7 +6,8 @@ limits site
 
   // A view can't look up the true tolls or the best plan, or learn them by playing a game of its own.
   only site/src/game may use site/src/atlas.Region.first_year, site/src/year.draw_year
-  only site/src/game may use site/src/plan.best_plan
+  only site/src/game may use site/src/outcome.judge
+  only site/src/outcome may use site/src/plan.best_plan
   only site/src/progress may use site/src/game.Game.new, site/src/game.Game.next_year
   only site/src/session may use site/src/progress.stet
   only site/src/session may use site/src/game.Game.send_trial, site/src/game.Game.propose, site/src/game.Game.ask_at_inn

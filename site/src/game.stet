@@ -3,14 +3,14 @@
 import json { Json }
 import ./atlas { Region }
 import ./clues { Lead }
-import ./haul { all_arrivals, arrival, left_after, take_alike }
+import ./haul { arrival, left_after, take_alike }
 import ./knowledge { Note, Trial, is_honest }
+import ./outcome { Outcome, judge }
 import ./plan {
-  Plan, Receipt, Trip, are_complete, best_plan, brought, comes_no_later, is_plan, only_receipt,
-  plan_of, receipts, same_receipts, sold, sold_is_brought,
+  Plan, Receipt, Trip, are_complete, brought, is_plan, only_receipt, receipts, same_receipts, sold,
 }
 import ./reckoning { Line, gives_as_much, is_certain, is_true_of, reckon }
-import ./roads { Road, Route, Village, all_routes, high_roads, is_route }
+import ./roads { Road, Route, Village, high_roads, is_route }
 import ./suggestion { is_eligible, suggest }
 import ./toll { Load, Toll }
 import ./year { Year, draw_year, is_good_puzzle }
@@ -335,108 +335,15 @@ pub fn Game.sent_plan(self) -> Plan? {
   [Trip { load: @year.harvest - second.load, route }, second]
 }
 
-pub data Outcome {
-  chosen: List<Receipt>,
-  best: List<Receipt>,
-  // For each chosen cart, what would have arrived of its load by each of the open routes.
-  arrivals: List<List<Load>>,
-}
-
-pub fn Outcome.shortfall(self) -> Int { sold(@best) - sold(@chosen) }
-
-// How many open routes would have brought more of this cart's load.
-pub fn Outcome.better_routes(self, cart: Size) -> Int {
-  @arrivals[cart].count(arrived => arrived > @chosen[cart].arrived)
-}
-
-pub fn Outcome.has_best_routes(self) -> Bool {
-  require @arrivals.size == @chosen.size
-  claim result == every cart, receipt in @chosen {
-    every arrived in @arrivals[cart] { arrived <= receipt.arrived }
-  }
-
-  every cart in 0..@chosen.size { @better_routes(cart) == 0 }
-}
-
 // It's none until the harvest has gone.
 pub fn Game.outcome(self) -> Outcome? {
-  spec roads = @open_roads()
-  spec tolls = @year.tolls
-  spec harvest = @year.harvest
-  claim if @sent_plan() is some(plan) and is_plan(roads, harvest, plan) { result is not none }
-
-  // The player can watch every deduction, of both plans.
-  claim if result is some(outcome) {
-    @sent_plan() is some(plan)
-      and are_complete(outcome.chosen, tolls, plan)
-      and is_plan(roads, harvest, plan_of(outcome.best))
-      and are_complete(outcome.best, tolls, plan_of(outcome.best))
+  claim match @sent_plan() {
+    some(plan) => result == judge(@open_roads(), @year.tolls, @year.harvest, plan)
+    none => result is none
   }
 
-  // Every onion of the harvest leaves in one cart, and is either taken or reaches the market.
-  claim if result is some(outcome) {
-    is_all_there(outcome.chosen, harvest) and is_all_there(outcome.best, harvest)
-  }
-
-  // Each cart is ranked among all the open routes, with each counted once.
-  claim if result is some(outcome) {
-    routes = all_routes(roads)
-    outcome.arrivals.size == outcome.chosen.size and every cart, receipt in outcome.chosen {
-      outcome.arrivals[cart].size == routes.size and every i, route in routes {
-        outcome.arrivals[cart][i] == arrival(tolls, route, receipt.trip.load)
-      }
-    }
-  }
-
-  // The player is told that no route does better just when that's so.
-  claim if result is some(outcome) {
-    outcome.has_best_routes() == every cart in outcome.chosen {
-      every other: Route {
-        if is_route(roads, other) { arrival(tolls, other, cart.trip.load) <= cart.arrived }
-      }
-    }
-  }
-
-  // Nobody is shown a "best" plan that another would have beaten, or that should give way on a tie.
-  claim every other: Plan {
-    if result is some(outcome) and is_plan(roads, harvest, other) {
-      brought(tolls, other) <= sold(outcome.best)
-        and (brought(tolls, other) < sold(outcome.best)
-          or comes_no_later(plan_of(outcome.best), other))
-    }
-  }
-
-  // The shortfall is what the best plan would have added.
-  claim if result is some(outcome) and @sent_plan() is some(plan) {
-    outcome.shortfall() == brought(tolls, plan_of(outcome.best)) - brought(tolls, plan)
-  }
-
-  chosen = try @sent_plan()
-  open = @open_roads()
-  best = try best_plan(open, @year.tolls, @year.harvest)
-  found = Outcome {
-    chosen: receipts(@year.tolls, chosen),
-    best: receipts(@year.tolls, best),
-    arrivals: chosen.map(trip => all_arrivals(open, @year.tolls, trip.load)),
-  }
-
-  prove plan_of(found.best) == best
-  proof sold_is_brought(found.best, @year.tolls, best)
-  proof sold_is_brought(found.chosen, @year.tolls, chosen)
-  prove every cart, receipt in found.chosen {
-    every other: Route {
-      if is_route(open, other) {
-        found.arrivals[cart].has(arrival(@year.tolls, other, receipt.trip.load))
-      }
-    }
-  }
-
-  found
-}
-
-spec fn is_all_there(carts: [Receipt], harvest: Load) -> Bool {
-  carts.sum(cart => cart.trip.load) == harvest
-    and carts.sum(cart => cart.steps.sum(step => step.taken)) + sold(carts) == harvest
+  plan = try @sent_plan()
+  judge(@open_roads(), @year.tolls, @year.harvest, plan)
 }
 
 // A plan brings exactly what its forecast said, deduction by deduction.

@@ -1,3 +1,5 @@
+import ./plan { plan_of }
+
 // In the vale's first year, Ashby takes a third, Bramley all above fifty, and Clove one per dozen.
 fn solved_vale() -> Game {
   var game = Game(:vale)

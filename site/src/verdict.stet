@@ -1,8 +1,8 @@
 // The end of the year: the player's plan beside the best one.
 import icons { Icon }
-import ./game { Outcome }
 import ./harvest { CartHeading, Deductions }
 import ./journey
+import ./outcome { Outcome }
 import ./plan { Receipt, sold }
 import ./prizes { Rosettes }
 import ./session
