@@ -1,21 +1,19 @@
 // One year on one map, from the first trial load to the harvest. The true tolls are private to this
-// file, which decides what the player may learn of them.
+// file and its parts. The moves here decide what the player may learn of them.
 import json { Json }
 import ./atlas { Region }
 import ./clues { Lead }
 import ./haul { arrival, left_after, take_alike }
 import ./knowledge { Note, Trial, is_honest }
 import ./outcome { Outcome, judge }
-import ./plan {
-  Plan, Receipt, Trip, are_complete, brought, is_plan, only_receipt, receipts, same_receipts, sold,
-}
+import ./plan { Plan, Receipt, Trip, are_complete, brought, is_plan, receipts, same_receipts, sold }
 import ./reckoning { Line, gives_as_much, is_certain, is_true_of, reckon }
 import ./roads { Road, Route, Village, high_roads, is_route }
 import ./suggestion { is_eligible, suggest }
 import ./toll { Load, Toll }
 import ./year { Year, draw_year, is_good_puzzle }
 
-part secrecy
+part saved_game, secrecy, fair_forecast
 
 pub type Stage = deducing | planning | sold
 
@@ -68,48 +66,6 @@ pub fn Game.next_year(self) -> Game {
 
 fn begin(region: Region, take year: Year) -> Game {
   Game { region, notes: List.filled(year.tolls.size, Note {}), year }
-}
-
-// Whether the game could have been played on its map as that is now, and under its own tolls.
-pub spec fn is_possible(game: Game) -> Bool {
-  country = game.region.country()
-  tolls = game.year.tolls
-  tolls.size == country.sites.size
-    and every trial in game.trials {
-      is_route(country.roads(), trial.route)
-        and every stop in trial.route { stop < tolls.size }
-        and trial.arrived == left_after(tolls, trial.route, trial.sent)
-    }
-    and every village, note in game.notes { is_honest(note, tolls[village]) }
-    and game.year.harvest >= 1
-    and every kept in [game.sent_plan(), game.best_so_far] {
-      if kept is some(plan) {
-        is_plan(high_roads(country.roads()), game.year.harvest, plan)
-      }
-    }
-}
-
-// A game that was saved may have been damaged or edited since, or its map may have changed.
-pub fn Game.fits(self, region: Region) -> Bool {
-  claim result == (@region == region and is_possible(self))
-
-  // The ledger never shows a loss below zero.
-  claim if result {
-    every trial in @trials { trial.arrived <= trial.sent }
-  }
-
-  roads = region.country().roads()
-  @region == region
-    and @year.harvest >= 1
-    and is_plan_or_none(high_roads(roads), @year.harvest, @sent_plan())
-    and is_plan_or_none(high_roads(roads), @year.harvest, @best_so_far)
-    and @notes.size == region.country().sites.size
-    and @trials.all(trial => is_route(roads, trial.route) and trial.is_true(@year.tolls))
-    and every village in 0..@notes.size { @notes[village].is_true(@year.tolls[village]) }
-}
-
-fn is_plan_or_none(roads: [Road], harvest: Load, plan: Plan?) -> Bool {
-  if plan is some(carts) { is_plan(roads, harvest, carts) } else { true }
 }
 
 pub fn Game.year_number(self) -> Int { @year.number }
@@ -344,19 +300,4 @@ pub fn Game.outcome(self) -> Outcome? {
 
   plan = try @sent_plan()
   judge(@open_roads(), @year.tolls, @year.harvest, plan)
-}
-
-// A plan brings exactly what its forecast said, deduction by deduction.
-pub fn plan_brings_its_forecast(edit game: Game, plan: Plan) -> Bool {
-  require game.stage() == :planning and is_plan(game.open_roads(), game.harvest(), plan)
-  claim result
-
-  said = game.forecast(plan) else return false
-  if not game.send_harvest(plan) { return false }
-  outcome = game.outcome() else return false
-  prove every i in 0..plan.size { outcome.chosen[i] == said[i] } by {
-    only_receipt(outcome.chosen[i], said[i], game.year.tolls, plan[i])
-  }
-
-  outcome.chosen == said
 }
