@@ -1,6 +1,5 @@
 // One year on one map, from the first trial load to the harvest. The true tolls are private to this
 // file and its parts. The moves here decide what the player may learn of them.
-import json { Json }
 import ./atlas { Region }
 import ./clues { Lead }
 import ./haul { arrival, left_after, take_alike }
@@ -22,9 +21,8 @@ pub type Game {
   year: Year,
   pub readonly notes: List<Note>,
   pub readonly trials: List<Trial> = [],
-  // The first cart's route. It carries what the second doesn't, so the loads always add up.
-  pub readonly harvest_route: Route? = none,
-  second_cart: Trip? = none,
+  // It's none until the harvest has gone.
+  pub readonly sent_plan: Plan? = none,
   // Of the plans that the player has laid this year, the first to forecast the most.
   pub readonly best_so_far: Plan? = none,
 }
@@ -34,12 +32,14 @@ pub type Game {
     if note.named is some(named) { named.matches(@year.tolls[village]) }
   }
   // The harvest only leaves once every toll has been named.
-  claim @harvest_route is none or @notes.all(note => note.named is not none)
-  claim if @second_cart is some(trip) { @harvest_route is not none and trip.load <= @year.harvest }
+  claim @sent_plan is none or @notes.all(note => note.named is not none)
+  claim if @sent_plan is some(plan) {
+    1 <= plan.size <= 2 and plan.sum(trip => trip.load) == @year.harvest
+  }
   // No move changes the tolls or the harvest's size, and none changes anything once it's sold.
   claim every method { @region == old @region and @year == old @year }
   claim every method {
-    if old @harvest_route is not none { identical(self, old self) }
+    if old @sent_plan is not none { identical(self, old self) }
   }
   // A toll stays named, so the marsh never opens again.
   claim every method {
@@ -49,8 +49,6 @@ pub type Game {
   claim every method {
     if is_possible(old self) { is_possible(self) }
   }
-
-pub Game is Json
 
 pub fn Game.new(region: Region) -> Game { begin(region, region.first_year()) }
 
@@ -84,9 +82,9 @@ pub fn Game.official_toll(self, village: Village) -> Toll? {
 
 pub fn Game.stage(self) -> Stage {
   claim (result == :deducing) == any note in @notes { note.named is none }
-  claim (result == :sold) == (@harvest_route is not none)
+  claim (result == :sold) == (@sent_plan is not none)
 
-  if @harvest_route is not none { return :sold }
+  if @sent_plan is not none { return :sold }
   if @notes.all(note => note.named is not none) { :planning } else { :deducing }
 }
 
@@ -258,13 +256,9 @@ pub fn Game.lay(edit self, plan: Plan) {
 // There's one harvest a year, so this returns false if it has already gone.
 pub fn Game.send_harvest(edit self, plan: Plan) -> Bool {
   claim result == old (@stage() == :planning and is_plan(@open_roads(), @year.harvest, plan))
-  claim @sent_plan() == (if result { some(plan) } else { old @sent_plan() })
-  claim if result { old @harvest_route is none }
-  claim identical(self, Game {
-    ..old self,
-    harvest_route: @harvest_route,
-    second_cart: @second_cart,
-  })
+  claim @sent_plan == (if result { some(plan) } else { old @sent_plan })
+  claim if result { old @sent_plan is none }
+  claim identical(self, Game { ..old self, sent_plan: @sent_plan })
 
   // The harvest never sets out across the marsh.
   claim every trip in plan {
@@ -274,30 +268,17 @@ pub fn Game.send_harvest(edit self, plan: Plan) -> Bool {
   }
 
   if @stage() != :planning or not is_plan(@open_roads(), @year.harvest, plan) { return false }
-  @harvest_route = plan[0].route
-  @second_cart = plan.get(1)
+  @sent_plan = plan
   true
 }
 
 // It's none until the harvest has gone.
-pub fn Game.sent_plan(self) -> Plan? {
-  claim (result is none) == (@harvest_route is none)
-  claim if result is some(plan) {
-    1 <= plan.size <= 2 and plan.sum(trip => trip.load) == @year.harvest
-  }
-
-  route = try @harvest_route
-  second = @second_cart else return [Trip { load: @year.harvest, route }]
-  [Trip { load: @year.harvest - second.load, route }, second]
-}
-
-// It's none until the harvest has gone.
 pub fn Game.outcome(self) -> Outcome? {
-  claim match @sent_plan() {
+  claim match @sent_plan {
     some(plan) => result == judge(@open_roads(), @year.tolls, @year.harvest, plan)
     none => result is none
   }
 
-  plan = try @sent_plan()
+  plan = try @sent_plan
   judge(@open_roads(), @year.tolls, @year.harvest, plan)
 }

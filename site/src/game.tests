@@ -74,7 +74,7 @@ test "two carts go together or not at all, and each pays on its own load" {
   }
 
   plan = two_carts(50, 22, route: [0, 2])
-  expect game.send_harvest(plan) and game.sent_plan() == plan
+  expect game.send_harvest(plan) and game.sent_plan == plan
   expect not game.send_harvest(two_carts(50, 22))
 
   outcome = game.outcome() else panic("the harvest has gone")

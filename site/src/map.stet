@@ -15,7 +15,7 @@ import ./wording
 const lane_width = 13.0
 
 // Each cart's route: those being watched, or else the harvest's, or those being laid.
-live routes: List<Route> = if (journey.showing?.plan else session.game.sent_plan()) is some(plan) {
+live routes: List<Route> = if (journey.showing?.plan else session.game.sent_plan) is some(plan) {
   plan.map(trip => trip.route)
 } else {
   desk.layout.bays.map(bay => bay.stops)

@@ -22,7 +22,7 @@ pub fn has_gossiped(game: Game) -> Bool { game.notes.any(note => note.gossip is 
 
 // Rosettes are only given once the harvest is sold.
 pub fn won(game: Game) -> List<Rosette> {
-  claim if game.harvest_route is none { result.is_empty() }
+  claim if game.stage() != :sold { result.is_empty() }
   claim if game.outcome() is some(outcome) {
     is_sharp = every note in game.notes { note.refused.is_empty() and note.gossip is :nothing }
     result.has(:thrift) == (game.trials.size <= 7 * game.notes.size)

@@ -5,8 +5,8 @@ part of game
 
 // Whether the games are the same, apart from the tolls that haven't been named.
 fn are_alike(a: Game, b: Game) -> Bool {
-  (a.region, a.notes, a.trials, a.harvest_route) == (b.region, b.notes, b.trials, b.harvest_route)
-    and (a.second_cart, a.best_so_far) == (b.second_cart, b.best_so_far)
+  (a.region, a.notes, a.trials) == (b.region, b.notes, b.trials)
+    and (a.sent_plan, a.best_so_far) == (b.sent_plan, b.best_so_far)
     and (a.year.number, a.year.harvest) == (b.year.number, b.year.harvest)
     and every village, note in a.notes {
       note.named is none or a.year.tolls[village] == b.year.tolls[village]
@@ -23,7 +23,6 @@ pub proof fn alike_games_read_alike(a: Game, b: Game, village: Village, plan: Pl
   claim a.lines(trial) == b.lines(trial)
   claim a.lead() == b.lead()
   claim a.forecast(plan) == b.forecast(plan)
-  claim a.sent_plan() == b.sent_plan()
   claim a.outcome() == b.outcome()
 }
 
