@@ -5,7 +5,9 @@ import ./clues { Lead }
 import ./haul { arrival, left_after, take_alike }
 import ./knowledge { Note, Trial, is_honest }
 import ./outcome { Outcome, judge }
-import ./plan { Plan, Receipt, Trip, are_complete, brought, is_plan, receipts, same_receipts, sold }
+import ./plan {
+  Plan, Receipt, Trip, are_complete, is_plan, receipts, same_receipts, sold, total_arrival_spec,
+}
 import ./reckoning { Line, gives_as_much, is_certain, is_true_of, reckon }
 import ./roads { Road, Route, Village, high_roads, is_route }
 import ./suggestion { is_eligible, suggest }
@@ -231,7 +233,7 @@ pub fn Game.forecast(self, carts: [Trip]) -> List<Receipt>? {
 
 fn Game.forecast_total(self, plan: [Trip]) -> Int {
   require @stage() != :deducing, 1 <= plan.size <= 2
-  claim result == brought(@year.tolls, plan)
+  claim result == total_arrival_spec(@year.tolls, plan)
 
   sold(@forecast(plan) else panic("every toll is named"))
 }
@@ -239,8 +241,8 @@ fn Game.forecast_total(self, plan: [Trip]) -> Int {
 // Keeps the plan if it's complete, and forecasts more than any before it.
 pub fn Game.lay(edit self, plan: Plan) {
   claim if old (@stage() == :planning and is_plan(@open_roads(), @year.harvest, plan)) {
-    is_beaten =
-      old @best_so_far is some(kept) and brought(@year.tolls, kept) >= brought(@year.tolls, plan)
+    is_beaten = old @best_so_far is some(kept)
+      and total_arrival_spec(@year.tolls, kept) >= total_arrival_spec(@year.tolls, plan)
     @best_so_far == (if is_beaten { old @best_so_far } else { some(plan) })
   } else {
     @best_so_far == old @best_so_far

@@ -1,8 +1,8 @@
 // How the harvest turned out: the player's plan beside the best one.
 import ./haul { all_arrivals, arrival }
 import ./plan {
-  Plan, Receipt, Trip, are_complete, best_plan, brought, comes_no_later, is_plan, plan_of, receipts,
-  sold, sold_is_brought,
+  Plan, Receipt, Trip, are_complete, best_plan, comes_no_later, is_plan, plan_of, receipts, sold,
+  sold_is_total_arrival, total_arrival_spec,
 }
 import ./roads { Road, Route, all_routes, is_route }
 import ./toll { Load, Toll }
@@ -69,15 +69,16 @@ pub fn judge(roads: [Road], tolls: [Toll], harvest: Load, plan: [Trip]) -> Outco
   // Nobody is shown a "best" plan that another would have beaten, or that should give way on a tie.
   claim every other: Plan {
     if result is some(outcome) and is_plan(roads, harvest, other) {
-      brought(tolls, other) <= sold(outcome.best)
-        and (brought(tolls, other) < sold(outcome.best)
+      total_arrival_spec(tolls, other) <= sold(outcome.best)
+        and (total_arrival_spec(tolls, other) < sold(outcome.best)
           or comes_no_later(plan_of(outcome.best), other))
     }
   }
 
   // The shortfall is what the best plan would have added.
   claim if result is some(outcome) {
-    outcome.shortfall() == brought(tolls, plan_of(outcome.best)) - brought(tolls, plan)
+    outcome.shortfall()
+      == total_arrival_spec(tolls, plan_of(outcome.best)) - total_arrival_spec(tolls, plan)
   }
 
   best = try best_plan(roads, tolls, harvest)
@@ -88,8 +89,8 @@ pub fn judge(roads: [Road], tolls: [Toll], harvest: Load, plan: [Trip]) -> Outco
   }
 
   prove plan_of(found.best) == best
-  proof sold_is_brought(found.best, tolls, best)
-  proof sold_is_brought(found.chosen, tolls, plan)
+  proof sold_is_total_arrival(found.best, tolls, best)
+  proof sold_is_total_arrival(found.chosen, tolls, plan)
   prove every cart, receipt in found.chosen {
     every other: Route {
       if is_route(roads, other) {

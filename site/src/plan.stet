@@ -28,23 +28,23 @@ pub fn is_plan(roads: [Road], harvest: Load, plan: [Trip]) -> Bool {
 
 fn can_leave(roads: [Road], trip: Trip) -> Bool { trip.load >= 1 and is_route(roads, trip.route) }
 
-// Each cart pays every toll on its own load, whatever the other has paid.
-pub spec fn brought(tolls: [Toll], plan: [Trip]) -> Int {
+// What reaches the market. Each cart pays every toll on its own load, whatever the other has paid.
+pub spec fn total_arrival_spec(tolls: [Toll], plan: [Trip]) -> Int {
   match plan {
-    [only] => brought_by(tolls, only)
-    [first, second] => brought_by(tolls, first) + brought_by(tolls, second)
+    [only] => trip_arrival(tolls, only)
+    [first, second] => trip_arrival(tolls, first) + trip_arrival(tolls, second)
     else => 0
   }
 }
 
-spec fn brought_by(tolls: [Toll], trip: Trip) -> Int {
+spec fn trip_arrival(tolls: [Toll], trip: Trip) -> Int {
   is_on_map = every stop in trip.route { stop < tolls.size }
   if is_on_map { left_after(tolls, trip.route, trip.load) } else { 0 }
 }
 
-fn total(tolls: [Toll], plan: [Trip]) -> Int {
+fn total_arrival(tolls: [Toll], plan: [Trip]) -> Int {
   require 1 <= plan.size <= 2
-  claim result == brought(tolls, plan)
+  claim result == total_arrival_spec(tolls, plan)
 
   plan.sum(trip => arrival(tolls, trip.route, trip.load))
 }
@@ -62,14 +62,14 @@ pub fn best_plan(roads: [Road], tolls: [Toll], harvest: Load) -> Plan? {
   claim if result is some(best) { is_plan(roads, harvest, best) }
   claim every other: Plan {
     if is_plan(roads, harvest, other) {
-      result is some(best) and brought(tolls, other) <= brought(tolls, best)
+      result is some(best) and total_arrival_spec(tolls, other) <= total_arrival_spec(tolls, best)
     }
   }
 
   claim every other: Plan {
     if is_plan(roads, harvest, other)
         and result is some(best)
-        and brought(tolls, other) == brought(tolls, best) {
+        and total_arrival_spec(tolls, other) == total_arrival_spec(tolls, best) {
       comes_no_later(best, other)
     }
   }
@@ -98,7 +98,7 @@ pub fn best_plan(roads: [Road], tolls: [Toll], harvest: Load) -> Plan? {
       }
     }
 
-    if total(tolls, plan) > total(tolls, best) { best = plan }
+    if total_arrival(tolls, plan) > total_arrival(tolls, best) { best = plan }
   }
 
   best
@@ -110,8 +110,9 @@ spec fn lighter_load(plan: [Trip]) -> Int {
 }
 
 spec fn is_ahead(tolls: [Toll], plan: [Trip], other: [Trip]) -> Bool {
-  brought(tolls, other) < brought(tolls, plan)
-    or (brought(tolls, other) == brought(tolls, plan) and comes_no_later(plan, other))
+  total_arrival_spec(tolls, other) < total_arrival_spec(tolls, plan)
+    or (total_arrival_spec(tolls, other) == total_arrival_spec(tolls, plan)
+      and comes_no_later(plan, other))
 }
 
 fn best_trip(routes: [Route], tolls: [Toll], load: Load) -> Trip? {
@@ -181,7 +182,7 @@ pub fn plan_of(carts: [Receipt]) -> Plan { carts.map(cart => cart.trip) }
 
 pub fn sold(carts: [Receipt]) -> Int { carts.sum(cart => cart.arrived) }
 
-pub proof fn sold_is_brought(carts: [Receipt], tolls: [Toll], plan: [Trip]) {
+pub proof fn sold_is_total_arrival(carts: [Receipt], tolls: [Toll], plan: [Trip]) {
   require are_complete(carts, tolls, plan), 1 <= plan.size <= 2
-  claim sold(carts) == brought(tolls, plan)
+  claim sold(carts) == total_arrival_spec(tolls, plan)
 }

@@ -98,7 +98,7 @@ fn splits_that_reach(region: Region, year: Year, target: Int) -> List<Int> {
   var loads = List<Int>()
   for load in 1..year.harvest {
     reaches = routes.any(first => routes.any(second => {
-      total(year.tolls, [trip(load, first), trip(year.harvest - load, second)]) >= target
+      total_arrival(year.tolls, [trip(load, first), trip(year.harvest - load, second)]) >= target
     }))
 
     if reaches { loads.push(load) }
