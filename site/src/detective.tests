@@ -3,6 +3,7 @@ import ./atlas { Region }
 import ./clues { Lead }
 import ./evidence { expected_arrival }
 import ./game { Game }
+import ./knowledge { named_tolls }
 import ./roads { Village }
 import ./rosette { par }
 import ./suspects { all_tolls }
@@ -10,7 +11,7 @@ import ./toll { Load, Toll, cart_capacity }
 
 // What would arrive if each suspect were the village's toll.
 fn forecasts(game: Game, lead: Lead, suspects: [Toll], load: Load) -> List<Load> {
-  var beliefs = game.notes.map(note => note.named), arrivals = List<Load>()
+  var beliefs = named_tolls(game.notes), arrivals = List<Load>()
   for suspect in suspects {
     beliefs[lead.village] = suspect
     arrivals.push(expected_arrival(beliefs, lead.route, load) else panic("a lead has one unknown"))

@@ -3,7 +3,7 @@
 import ./atlas { Region }
 import ./clues { Lead }
 import ./haul { arrival, left_after, take_alike }
-import ./knowledge { Note, Trial, is_honest }
+import ./knowledge { Note, Trial, named_tolls, named_tolls_spec }
 import ./outcome { Outcome, judge }
 import ./plan {
   Plan, Receipt, Trip, are_complete, is_plan, receipts, same_receipts, sold, total_arrival_spec,
@@ -132,7 +132,7 @@ pub fn Game.lines(self, trial: Trial) -> List<Line> {
   }
 
   // All that the trial and the named tolls make certain is given.
-  spec named = @notes.map(note => note.named)
+  spec named = named_tolls_spec(@notes)
   claim every i, line in result {
     every other: Line {
       if is_certain(named, trial.route, trial.sent, trial.arrived, i, other) {
@@ -141,7 +141,7 @@ pub fn Game.lines(self, trial: Trial) -> List<Line> {
     }
   }
 
-  reckon(@notes.map(note => note.named), trial.route, trial.sent, trial.arrived)
+  reckon(named_tolls(@notes), trial.route, trial.sent, trial.arrived)
 }
 
 // Returns whether the village accepts the toll. The same mistake isn't counted twice.
@@ -210,7 +210,7 @@ pub fn Game.lead(self) -> Lead? {
 }
 
 // The tolls in the player's own words. It's none until they've all been named.
-fn Game.named_tolls(self) -> List<Toll>? {
+fn Game.all_named_tolls(self) -> List<Toll>? {
   claim (result is none) == (@stage() == :deducing)
   claim if result is some(named) { take_alike(named, @year.tolls) }
 
@@ -225,7 +225,7 @@ pub fn Game.forecast(self, carts: [Trip]) -> List<Receipt>? {
   claim (result is none) == (@stage() == :deducing)
   claim if result is some(said) { are_complete(said, @year.tolls, carts) }
 
-  named = try @named_tolls()
+  named = try @all_named_tolls()
   forecast = receipts(named, carts)
   proof same_receipts(forecast, named, @year.tolls, carts)
   forecast

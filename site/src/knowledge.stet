@@ -17,11 +17,14 @@ Trial is Json
 Gossip is Json
 Note is Json
 
-pub fn Trial.is_true(self, tolls: [Toll]) -> Bool { @arrived == arrival(tolls, @route, @sent) }
+pub fn Trial.agrees_with(self, tolls: [Toll]) -> Bool { @arrived == arrival(tolls, @route, @sent) }
 
 pub fn Note.has_refused(self, toll: Toll) -> Bool { @refused.any(other => other.matches(toll)) }
 
-pub fn Note.is_true(self, toll: Toll) -> Bool {
+// Whether the refusals and the gossip could be about this toll.
+pub fn Note.agrees_with(self, toll: Toll) -> Bool {
+  claim result == @agrees_with_spec(toll)
+
   not @has_refused(toll) and match @gossip {
     :nothing => true
     :kind(kind) => kind == toll.kind()
@@ -31,7 +34,16 @@ pub fn Note.is_true(self, toll: Toll) -> Bool {
 
 // The innkeeper doesn't lie, and the right toll isn't among those that the page won't propose
 // again.
-pub spec fn is_honest(note: Note, toll: Toll) -> Bool {
-  (note.gossip == :nothing or note.gossip == :kind(toll.kind()) or note.gossip == :everything(toll))
-    and every refused in note.refused { not refused.matches(toll) }
+pub spec fn Note.agrees_with_spec(self, toll: Toll) -> Bool {
+  (@gossip == :nothing or @gossip == :kind(toll.kind()) or @gossip == :everything(toll))
+    and every refused in @refused { not refused.matches(toll) }
 }
+
+// Each village's toll in the player's own words, if it has been named.
+pub fn named_tolls(notes: [Note]) -> List<Toll?> {
+  claim result == named_tolls_spec(notes)
+
+  notes.map(note => note.named)
+}
+
+pub spec fn named_tolls_spec(notes: [Note]) -> [Toll?] { notes.map(note => note.named) }

@@ -73,7 +73,7 @@ pub spec fn is_possible(game: Game) -> Bool {
         and every stop in trial.route { stop < tolls.size }
         and trial.arrived == left_after(tolls, trial.route, trial.sent)
     }
-    and every village, note in game.notes { is_honest(note, tolls[village]) }
+    and every village, note in game.notes { note.agrees_with_spec(tolls[village]) }
     and game.year.harvest >= 1
     and every kept in [game.sent_plan, game.best_so_far] {
       if kept is some(plan) {
@@ -97,8 +97,8 @@ pub fn Game.fits(self, region: Region) -> Bool {
     and is_plan_or_none(high_roads(roads), @year.harvest, @sent_plan)
     and is_plan_or_none(high_roads(roads), @year.harvest, @best_so_far)
     and @notes.size == region.country().sites.size
-    and @trials.all(trial => is_route(roads, trial.route) and trial.is_true(@year.tolls))
-    and every village in 0..@notes.size { @notes[village].is_true(@year.tolls[village]) }
+    and @trials.all(trial => is_route(roads, trial.route) and trial.agrees_with(@year.tolls))
+    and every village in 0..@notes.size { @notes[village].agrees_with(@year.tolls[village]) }
 }
 
 fn is_plan_or_none(roads: [Road], harvest: Load, plan: Plan?) -> Bool {

@@ -3,7 +3,7 @@
 import ./clues { Lead, arrive_alike, shortest_first }
 import ./evidence { expected_arrival }
 import ./haul { left_after }
-import ./knowledge { Note, Trial, is_honest }
+import ./knowledge { Note, Trial, named_tolls, named_tolls_spec }
 import ./roads { Road, Route, Village, is_route }
 import ./suspects { all_tolls }
 import ./toll { Load, Toll, cart_capacity }
@@ -15,7 +15,7 @@ pub spec fn could_be(tolls: [Toll], notes: [Note], trials: [Trial]) -> Bool {
       if note.named is some(toll) {
         toll.matches(tolls[village])
       } else {
-        tolls[village].has_round_limit() and is_honest(note, tolls[village])
+        tolls[village].has_round_limit() and note.agrees_with_spec(tolls[village])
       }
     }
     and every trial in trials {
@@ -35,13 +35,13 @@ pub spec fn has_one_unknown(notes: [Note], lead: Lead) -> Bool {
 spec fn supposed(notes: [Note], village: Village, toll: Toll, route: Route, load: Load) -> Load? {
   require village < notes.size
 
-  expected_arrival(notes.map(note => note.named).with_item_at(village, toll), route, load)
+  expected_arrival(named_tolls_spec(notes).with_item_at(village, toll), route, load)
 }
 
 spec fn is_suspect(notes: [Note], trials: [Trial], village: Village, toll: Toll) -> Bool {
   village < notes.size
     and toll.has_round_limit()
-    and is_honest(notes[village], toll)
+    and notes[village].agrees_with_spec(toll)
     and every trial in trials {
       expected = supposed(notes, village, toll, trial.route, trial.sent)
       expected is none or expected == trial.arrived
@@ -195,7 +195,7 @@ fn is_allowed(notes: [Note], trials: [Trial], village: Village, suspect: Toll) -
     }
   }
 
-  if not suspect.has_round_limit() or not notes[village].is_true(suspect) { return false }
+  if not suspect.has_round_limit() or not notes[village].agrees_with(suspect) { return false }
   beliefs = suppose(notes, village, suspect)
   trials.all(trial => {
     expected = expected_arrival(beliefs, trial.route, trial.sent)
@@ -220,7 +220,7 @@ fn look_alike(notes: [Note], lead: Lead, a: Toll, b: Toll) -> Bool {
 }
 
 fn suppose(notes: [Note], village: Village, suspect: Toll) -> List<Toll?> {
-  var beliefs = notes.map(note => note.named)
+  var beliefs = named_tolls(notes)
   beliefs[village] = suspect
   beliefs
 }
