@@ -1,9 +1,9 @@
 // A player who sees only what a person would, and never guesses, checks that the game is fair.
 import ./atlas { Region }
-import ./clues { Lead }
 import ./evidence { expected_arrival }
 import ./game { Game }
 import ./knowledge { named_tolls }
+import ./lead { Lead }
 import ./roads { Village }
 import ./rosette { par }
 import ./suspects { all_tolls }

@@ -1,16 +1,17 @@
 // One year on one map, from the first trial load to the harvest. The true tolls are private to this
 // file and its parts. The moves here decide what the player may learn of them.
 import ./atlas { Region }
-import ./clues { Lead }
 import ./haul { arrival, left_after, take_alike }
-import ./knowledge { Note, Trial, named_tolls, named_tolls_spec }
+import ./knowledge { Note, Trial, named_tolls }
+import ./lead { Lead }
 import ./outcome { Outcome, judge }
 import ./plan {
   Plan, Receipt, Trip, are_complete, is_plan, receipts, same_receipts, sold, total_arrival_spec,
 }
 import ./reckoning { Line, gives_as_much, is_certain, is_true_of, reckon }
 import ./roads { Road, Route, Village, high_roads, is_route }
-import ./suggestion { is_eligible, suggest }
+import ./suggestion { suggest }
+import ./suggestion_spec { is_eligible }
 import ./toll { Load, Toll }
 import ./year { Year, draw_year, is_good_puzzle }
 
@@ -132,7 +133,7 @@ pub fn Game.lines(self, trial: Trial) -> List<Line> {
   }
 
   // All that the trial and the named tolls make certain is given.
-  spec named = named_tolls_spec(@notes)
+  spec named = @notes.map(note => note.named)
   claim every i, line in result {
     every other: Line {
       if is_certain(named, trial.route, trial.sent, trial.arrived, i, other) {

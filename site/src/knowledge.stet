@@ -39,11 +39,6 @@ pub spec fn Note.agrees_with_spec(self, toll: Toll) -> Bool {
     and every refused in @refused { not refused.matches(toll) }
 }
 
-// Each village's toll in the player's own words, if it has been named.
-pub fn named_tolls(notes: [Note]) -> List<Toll?> {
-  claim result == named_tolls_spec(notes)
-
-  notes.map(note => note.named)
-}
-
-pub spec fn named_tolls_spec(notes: [Note]) -> [Toll?] { notes.map(note => note.named) }
+// Each village's toll in the player's own words, if it has been named. Specs spell this out for
+// themselves, so that a slip here can't change them too.
+pub fn named_tolls(notes: [Note]) -> List<Toll?> { notes.map(note => note.named) }
