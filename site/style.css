@@ -39,13 +39,6 @@
 .village-5 { --village: #b53f7a }
 .village-6 { --village: #535f6e }
 
-/* These swatches match the routes' lines on the map. */
-.swatch { display: inline-block; flex: none; width: 26px; margin-right: 8px; vertical-align: middle }
-.swatch.cart-0 { border-top: 4px dashed var(--onion) }
-.swatch.cart-1 { border-top: 5px dotted var(--second-cart) }
-.best .swatch.cart-0 { border-top: 8px solid var(--best-route) }
-.best .swatch.cart-1 { border-top: 3px solid var(--right) }
-
 .panel {
   --background: var(--paper);
   background: var(--paper);

@@ -1,17 +1,14 @@
 // The panels for planning the harvest, and for watching it pay each toll.
 import ./buildings { Onion }
+import ./cart_label { CartHeading }
+import ./deductions { Deductions }
 import ./desk
 import ./haul { Deduction }
 import ./journey { Showing }
-import ./roads { Village }
 import ./session
 import ./toll { Load }
 import ./village_name { VillageName }
 import ./wording
-
-fn named_toll(village: Village) -> Text {
-  session.game.notes[village].named.map(toll => wording.sentence(toll)) else "an unknown toll"
-}
 
 pub view HarvestPlan() {
   <section class="panel padded">
@@ -22,8 +19,8 @@ pub view HarvestPlan() {
       "Which plan, of one cart or two, brings the most to market?"
     </p>
     <ul class="tolls">
-      for village in 0..session.game.notes.size {
-        <li><VillageName village={village}/>" takes {named_toll(village)}."</li>
+      for village, note in session.game.notes key village {
+        <li><VillageName village={village}/>" takes {wording.sentence_if_known(note.named)}."</li>
       }
     </ul>
     <Forecast/>
@@ -61,38 +58,6 @@ pub view OnTheRoad(showing: Showing) {
     }
   </section>
 }
-
-// A sample of the line that marks this cart's route on the map.
-pub view Swatch(cart: Size) { <span class="swatch cart-{cart}"></span> }
-
-pub view CartHeading(cart: Size, cart_count: Size, load: Load?) {
-  <p class="cart-heading">
-    <Swatch cart={cart}/>
-    <b>{wording.cart_name(cart, cart_count)}</b>
-    if load is some(count) { " with {wording.onions(count)}" }
-  </p>
-}
-
-pub view Deductions(steps: [Deduction]) {
-  <ol class="deductions">
-    for i, step in steps key i {
-      <li>
-        <span>
-          <VillageName village={step.village}/>" "<small>{named_toll(step.village)}</small>
-        </span>
-        <Sum brought={step.brought} taken={step.taken} left={step.left}/>
-      </li>
-    }
-  </ol>
-}
-
-pub view Sum(brought: Load?, taken: Load?, left: Load?) {
-  <span class="sum">
-    "{figure(brought)} − "<span class="taken">{figure(taken)}</span>" = "<b>{figure(left)}</b>
-  </span>
-}
-
-fn figure(onions: Load?) -> Text { onions.map(count => "{count}") else "?" }
 
 // Every onion of a load, a dozen to a row. The villages take theirs from the end.
 view Crate(count: Load, steps: [Deduction]) {

@@ -1,9 +1,9 @@
 // The table of trials, each shown stop by stop and checked against the tolls that the player has in
 // mind.
 import extra/data_table { column }
+import ./deductions { Sum }
 import ./desk
 import ./evidence { Entry }
-import ./harvest { Sum }
 import ./journey
 import ./rosette { par }
 import ./session

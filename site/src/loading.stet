@@ -1,7 +1,7 @@
 // The part of the yard where the harvest is shared between the carts, and sent.
 import icons { Icon }
+import ./cart_label { Swatch }
 import ./desk
-import ./harvest { Swatch }
 import ./journey
 import ./layout { Bay, Flaw }
 import ./plan { sold }

@@ -1,9 +1,9 @@
 // The map, with everything that stands or moves on it.
 import ./buildings { Buildings, Onion }
 import ./cart { Cart }
+import ./cart_label { Swatch }
 import ./desk
 import ./geometry { Curve, Point, map_height, map_width }
-import ./harvest { Swatch }
 import ./haul { Deduction }
 import ./journey
 import ./landscape { Landscape }

@@ -1,6 +1,7 @@
 // The end of the year: the player's plan beside the best one.
 import icons { Icon }
-import ./harvest { CartHeading, Deductions }
+import ./cart_label { CartHeading }
+import ./deductions { Deductions }
 import ./journey
 import ./outcome { Outcome }
 import ./plan { Receipt, sold }

@@ -35,6 +35,10 @@ pub fn sentence(toll: Toll) -> Text {
   }
 }
 
+pub fn sentence_if_known(toll: Toll?) -> Text {
+  toll.map(known => sentence(known)) else "an unknown toll"
+}
+
 // The few words that fit on a village's signboard.
 pub fn sign(toll: Toll) -> Text {
   match toll {
