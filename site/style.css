@@ -59,5 +59,10 @@
 .news { margin: 0; padding: 8px 12px; border-radius: 8px; background: var(--parchment); text-align: center }
 .news strong { color: var(--onion); font-weight: bold }
 
+/* A row in the yard that has the loaded cart, and then its controls or its news. */
+.cart-strip { display: flex; flex-flow: row wrap; align-items: center; gap: 8px 14px; max-width: none }
+.cart-strip button { flex: 1 0 auto; align-self: center; margin: 0 }
+.cart-strip .news { flex: 20 1 12rem }
+
 .fits { color: var(--right) }
 .misfits { color: var(--wrong) }

@@ -1,5 +1,7 @@
 path { stroke: #4a3626; stroke-width: 1.5; stroke-linejoin: round; stroke-linecap: round }
 
+.heap { width: 76px; margin-top: -10px }
+
 .sheet { fill: #efe6d2 }
 .donkey { fill: #a39a94 }
 .eye { fill: #2b1d12 }

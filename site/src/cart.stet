@@ -36,3 +36,8 @@ pub view Cart(cargo: Load?, is_rolling: Bool = false) {
     </g>
   </g>
 }
+
+// The cart by itself, as it stands in the yard.
+pub view LoadedCart(load: Load) {
+  <svg class="heap" viewBox="-48 -72 110 76" aria-hidden="true"><Cart cargo={load}/></svg>
+}

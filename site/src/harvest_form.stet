@@ -1,5 +1,6 @@
 // The part of the yard where the harvest is shared between the carts, and sent.
 import icons { Icon }
+import ./cart { LoadedCart }
 import ./cart_label { Swatch }
 import ./desk
 import ./journey
@@ -8,7 +9,6 @@ import ./plan { sold }
 import ./session
 import ./village_name { RouteName }
 import ./wording
-import ./yard { LoadedCart }
 
 pub view HarvestForm() {
   live has_two = desk.layout.bays.size == 2
