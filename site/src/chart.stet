@@ -63,7 +63,7 @@ fn caption(entries: [Entry], has_line: Bool) -> Text {
     return "Pencil in a toll for each village on this route, to draw its line."
   }
 
-  fitting = entries.count(entry => entry.expected_loss == entry.lost)
+  fitting = entries.count(entry => entry.fit() == :fits)
   "Your line meets {fitting} of {entries.size.with_noun("dot", "dots")}."
 }
 
@@ -86,8 +86,8 @@ view Axes(ceiling: Int) {
 
 view Dot(entry: Entry, ceiling: Int) {
   <circle
-    class.fits={entry.expected_loss == entry.lost}
-    class.misfits={entry.expected_loss is some(loss) and loss != entry.lost}
+    class.fits={entry.fit() == :fits}
+    class.misfits={entry.fit() is :misfits(_)}
     cx={x_of(entry.sent)}
     cy={y_of(entry.lost, ceiling)}
     r="5"

@@ -30,6 +30,18 @@ pub fn expected_arrival(beliefs: [Toll?], route: [Village], load: Load) -> Load?
 pub data Entry { number: Int, sent: Int, arrived: Int, lost: Int, expected_loss: Int? }
 pub Entry is fields.Fields
 
+// How a trial stands against the beliefs. It's unchecked while a village on its route has none.
+pub type Fit = unchecked | fits | misfits(expected_loss: Int)
+
+pub fn Entry.fit(self) -> Fit {
+  claim (result == :unchecked) == (@expected_loss is none)
+  claim (result == :fits) == (@expected_loss == @lost)
+  claim if result is :misfits(loss) { @expected_loss == loss }
+
+  loss = @expected_loss else return :unchecked
+  if loss == @lost { :fits } else { :misfits(loss) }
+}
+
 pub fn entries(trials: [Trial], beliefs: [Toll?]) -> List<Entry> {
   claim result.size == trials.size
   claim every i, entry in result {

@@ -81,9 +81,9 @@ view Stops(number: Int) {
 }
 
 view Check(entry: Entry) {
-  match entry.expected_loss {
-    none => <span class="muted">"–"</span>
-    some(loss) if loss == entry.lost => <span class="fits">"✓ fit"</span>
-    some(loss) => <span class="misfits">"✗ would lose {loss}"</span>
+  match entry.fit() {
+    :unchecked => <span class="muted">"–"</span>
+    :fits => <span class="fits">"✓ fit"</span>
+    :misfits(loss) => <span class="misfits">"✗ would lose {loss}"</span>
   }
 }
