@@ -5,6 +5,15 @@
 .leg.cart-1 { stroke: var(--second-cart); stroke-width: 7; stroke-dasharray: 0 10 }
 .leg.waiting { opacity: 0.55 }
 
+.best-leg { fill: none; stroke: var(--best-route); stroke-width: 13; stroke-linecap: round }
+.best-leg.cart-1 { stroke: var(--right); stroke-width: 4 }
+
+@media (prefers-reduced-motion: no-preference) {
+  .leg { animation: march 1.2s linear 4 }
+}
+
+@keyframes march { to { stroke-dashoffset: -20 } }
+
 .pin {
   position: absolute;
   display: flex;
@@ -47,16 +56,12 @@ button.plate:disabled { opacity: 1 }
   font: bold 0.8em/1.5 var(--font-sans);
 }
 
-/* The second cart's marks are square, and have their own places. */
+/* The second cart's stop numbers are square, and have their own place. */
 .order.cart-1 { left: auto; right: -0.8em; border-radius: 2px; background: var(--second-cart) }
-.cut.cart-1 { top: calc(-8.5cqw + 1.7em); left: 4.5cqw; border-color: var(--second-cart); border-radius: 2px }
 
 @media (prefers-reduced-motion: no-preference) {
-  .leg { animation: march 1.2s linear 4 }
   .beckoning:enabled { animation: beckon 1.6s ease-out 15 }
 }
-
-@keyframes march { to { stroke-dashoffset: -20 } }
 
 @keyframes beckon {
   from { box-shadow: 0 0 0 0 var(--village) }
@@ -83,9 +88,6 @@ button.plate:disabled { opacity: 1 }
   .sign { display: none }
 }
 
-.best-leg { fill: none; stroke: var(--best-route); stroke-width: 13; stroke-linecap: round }
-.best-leg.cart-1 { stroke: var(--right); stroke-width: 4 }
-
 .cut {
   position: absolute;
   top: -8.5cqw;
@@ -102,13 +104,16 @@ button.plate:disabled { opacity: 1 }
 
 .cut.nothing { background: var(--right) }
 
+/* The second cart's cuts are square, and have their own place. */
+.cut.cart-1 { top: calc(-8.5cqw + 1.7em); left: 4.5cqw; border-color: var(--second-cart); border-radius: 2px }
+
+@keyframes pop { from { scale: 0; translate: -1em 2em } }
+
 .paid { opacity: 0 }
 
 @media (prefers-reduced-motion: no-preference) {
   .paid { animation: toss 0.6s ease-out }
 }
-
-@keyframes pop { from { scale: 0; translate: -1em 2em } }
 
 @keyframes toss {
   from { opacity: 1; translate: -14px -36px }
